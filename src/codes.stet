@@ -1,0 +1,87 @@
+// Tariff codes, and the current list of them. A code or a prefix is kept as its digits alone.
+import ./sheet
+
+// The digits that each level of the tree adds.
+pub const level_digits = 2
+
+// Reads a code such as 6109.10.00 or 6109 10 00.
+pub fn read_code(row: sheet.Row) -> Text {
+  written = row.cell("code")
+  digits = written.replace(".", "").replace(" ", "")
+  if digits.is_empty() or not digits.bytes.all(byte => byte.is_digit()) {
+    fail row.mistake("\"{written}\" isn't a tariff code")
+  }
+
+  if digits.size % level_digits != 0 {
+    fail row.mistake("\"{written}\" has an odd number of digits. Did a spreadsheet drop a zero?")
+  }
+
+  digits
+}
+
+// Returns the branches that lead to a code, from its chapter down to the code itself.
+pub fn prefixes(code: Str) -> List<Text> {
+  claim every prefix in result { code.starts_with(prefix) }
+
+  var found = List<Text>()
+  for size in level_digits..=code.size by level_digits { found.push(code[..size]) }
+  found
+}
+
+pub fn parent(prefix: Str) -> Str { prefix[..prefix.size - level_digits] }
+
+// Writes a code as a tariff does, as in 6109.10.00.
+pub fn dotted(code: Str) -> Text {
+  var text = ""
+  for at, digit in code.bytes {
+    if at >= 4 and at % level_digits == 0 { text.push('.') }
+    text.push_char(Char(digit))
+  }
+
+  text
+}
+
+pub type CodeList {
+  // Each code that was supplied, with its title, which may be empty.
+  titles: Map<Text, Text> = Map(),
+  branches: Set<Text> = Set(),
+  child_counts: Map<Text, Int> = Map(),
+}
+  claim every branch in @branches { @has_code_under(branch) }
+
+// What it means for a prefix to be current. `is_current` is the quick way to find out.
+pub spec fn CodeList.has_code_under(self, prefix: Str) -> Bool {
+  any code, _ in @titles { code.starts_with(prefix) }
+}
+
+pub fn CodeList.new() -> CodeList { CodeList {} }
+
+// If a code is listed twice, its first title stays.
+pub fn CodeList.add(edit self, code: Str, title: Str) {
+  _ = @titles.get_or_insert(code, title)
+  for prefix in prefixes(code) {
+    if @branches.add(prefix) { @child_counts.increment(parent(prefix)) }
+  }
+}
+
+pub fn CodeList.is_current(self, prefix: Str) -> Bool {
+  claim if result { @has_code_under(prefix) }
+
+  @branches.has(prefix)
+}
+
+// Returns how many current branches are directly below a prefix. "" is the root.
+pub fn CodeList.child_count(self, prefix: Str) -> Int { @child_counts.get(prefix) else 0 }
+
+pub fn CodeList.title(self, prefix: Str) -> Str { @titles.get(prefix) else "" }
+
+// Reads a CSV file that has a `code` column, and may have a `title` column.
+pub fn read_list(text: Str) -> CodeList {
+  var list = CodeList.new()
+  sheet.each_row(text, ["code"], row => list.add(read_code(row), row.cell("title")))
+  if list.titles.is_empty() {
+    fail sheet.Mistake { line: 1, message: "the list has no codes" }
+  }
+
+  list
+}

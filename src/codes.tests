@@ -1,0 +1,46 @@
+import ./sheet { Mistake }
+
+test "every prefix of a listed code is current, and nothing else is" {
+  list = read_list("code\n6109.10.00\n6109 90\n0101\n")
+  expect list.is_current(each("61", "6109", "610910", "61091000", "610990", "01", "0101"))
+  expect not list.is_current(each("62", "610920", "61099000", "1091", "10"))
+  expect ["", "61", "6109", "610910", "610990"].map(at => list.child_count(at)) == [2, 1, 2, 1, 0]
+}
+
+test "a list may come from a spreadsheet, with headings, repeats and other columns" {
+  list = read_list(
+    "\u{feff}Duty; Code ;TITLE\r\n;6109;T-shirts\r\n;;\r\n12;6109.10; Cotton \r\n;6109;Again"
+  )
+  expect ["6109", "610910", "61"].map(at => list.title(at)) == ["T-shirts", "Cotton", ""]
+  expect list.child_count("61") == 1
+}
+
+test "a mistake in the list is reported with its line" {
+  expect read_list("code\n61\n101.21\n") fails Mistake {
+    line: 3,
+    message: "\"101.21\" has an odd number of digits. Did a spreadsheet drop a zero?",
+  }
+
+  expect read_list("code\n6.1E+09\n") fails Mistake {
+    line: 2,
+    message: "\"6.1E+09\" isn't a tariff code",
+  }
+
+  expect read_list("code,title\n,Horses\n") fails Mistake {
+    line: 2,
+    message: "\"\" isn't a tariff code",
+  }
+
+  expect read_list(each("", "hs\n61\n")) fails Mistake {
+    line: 1,
+    message: "the header has no \"code\" column",
+  }
+
+  expect read_list("code\n") fails Mistake { line: 1, message: "the list has no codes" }
+  expect read_list("code\n\"61\n") fails Mistake { line: 2, message: "a quote isn't closed" }
+}
+
+expect prefixes("610910") == ["61", "6109", "610910"]
+
+expect ["01", "6109", "610910", "6109100010"].map(code => dotted(code))
+  == ["01", "6109", "6109.10", "6109.10.00.10"]
