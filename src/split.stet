@@ -1,0 +1,31 @@
+// Divides the examples into earlier ones to train on and later ones to test with.
+import time { Date }
+import ./history { Example }
+
+pub type Split { pub readonly training: List<Example>, pub readonly testing: List<Example> }
+  claim every trained in @training {
+    every tested in @testing { trained.date < tested.date and trained.words != tested.words }
+  }
+
+// An earlier example is set aside if its description is tested. That only happens when it was later
+// approved with another code, so the earlier code may have been overruled and is best not learned.
+pub fn split_at(examples: [Example], test_from: Date) -> Split {
+  claim result.testing == examples.filter(example => example.date >= test_from)
+  claim every trained in result.training { examples.has(trained) }
+  claim every example in examples {
+    result.training.has(example) or any tested in result.testing { tested.words == example.words }
+  }
+
+  testing = examples.filter(example => example.date >= test_from)
+  tested_words = Set.of(testing.map(example => example.words))
+  training = examples.filter(example => not tested_words.has(example.words))
+  Split { training, testing }
+}
+
+// Returns the date from which about a quarter of the examples remain. A day is never divided, so
+// this is none unless there are two different dates.
+pub fn last_quarter_start(examples: [Example]) -> Date? {
+  dates = examples.map(example => example.date).sorted()
+  earliest = try dates.first()
+  dates[dates.size * 3 / 4..].first_where(date => date > earliest)
+}
