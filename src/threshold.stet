@@ -1,0 +1,87 @@
+// Chooses a confidence threshold from the results of tests.
+
+// Confidence is in millionths, so that it compares exactly.
+pub const certain = 1_000_000
+
+pub type Confidence = Int where 0 <= it <= certain
+
+// The percentage of tested suggestions that have to be right.
+pub type Accuracy = Int where 50 <= it <= 99
+
+pub data Outcome { confidence: Confidence, is_right: Bool }
+
+// A short run of luck shows little, so it takes 20 tests, or enough to have room for one miss.
+pub fn tests_needed(accuracy: Accuracy) -> Int {
+  claim result >= 20 and result * (100 - accuracy) >= 100
+
+  max(20, 100.ceil_div(100 - accuracy))
+}
+
+// Says whether enough of the outcomes reach the threshold, and enough of those are right.
+pub spec fn is_borne_out(threshold: Int, outcomes: [Outcome], accuracy: Accuracy) -> Bool {
+  passed = outcomes.count(outcome => outcome.confidence >= threshold)
+  right = outcomes.count(outcome => outcome.confidence >= threshold and outcome.is_right)
+  passed >= 20 and passed * (100 - accuracy) >= 100 and right * 100 >= passed * accuracy
+}
+
+// Returns none if the tests bear out no threshold.
+//
+// The lowest threshold that meets the accuracy overall would let a mass of easy cases pay for coin
+// tosses below them. So this takes the one with the most right answers to spare, which is lowered
+// only past cases that meet the accuracy on their own.
+pub fn choose(outcomes: [Outcome], accuracy: Accuracy) -> Confidence? {
+  claim if result is some(threshold) {
+    threshold > certain / 2 and is_borne_out(threshold, outcomes, accuracy)
+  }
+
+  ranked = outcomes.sorted_by(outcome => -outcome.confidence)
+  var chosen: Confidence? = none, most_to_spare = 0, right = 0
+  for at, outcome in ranked {
+    invariant right == ranked[..at].count(seen => seen.is_right)
+    invariant most_to_spare >= 0
+    invariant if chosen is some(threshold) {
+      threshold > certain / 2 and is_borne_out(threshold, outcomes, accuracy)
+    }
+
+    if outcome.confidence <= certain / 2 { break }
+    if outcome.is_right { right += 1 }
+
+    // No threshold can divide a tie.
+    passed = at + 1
+    if passed < ranked.size and ranked[passed].confidence == outcome.confidence { continue }
+
+    to_spare = right * 100 - passed * accuracy
+    if passed >= tests_needed(accuracy) and to_spare >= most_to_spare {
+      proof top_of_ranking(outcomes, ranked, passed, outcome.confidence)
+      chosen = outcome.confidence
+      most_to_spare = to_spare
+    }
+  }
+
+  chosen
+}
+
+// If a threshold falls just after the first `passed` of the ranking, counting those counts them
+// all.
+proof fn top_of_ranking(outcomes: [Outcome], ranked: [Outcome], passed: Int, threshold: Int) {
+  require is_permutation(ranked, outcomes), 0 <= passed <= ranked.size
+  require every at, outcome in ranked { (outcome.confidence >= threshold) == (at < passed) }
+
+  claim outcomes.count(outcome => outcome.confidence >= threshold) == passed
+  claim outcomes.count(outcome => outcome.confidence >= threshold and outcome.is_right)
+    == ranked[..passed].count(outcome => outcome.is_right)
+
+  prove ranked == ranked[..passed] + ranked[passed..]
+
+  count_join(ranked[..passed], ranked[passed..], outcome => outcome.confidence >= threshold)
+  count_join(
+    ranked[..passed],
+    ranked[passed..],
+    outcome => outcome.confidence >= threshold and outcome.is_right,
+  )
+  count_same(
+    ranked[..passed],
+    outcome => outcome.confidence >= threshold and outcome.is_right,
+    outcome => outcome.is_right,
+  )
+}
