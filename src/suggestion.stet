@@ -1,0 +1,68 @@
+// Follows a description down the tree for as long as each step can be trusted.
+import ./calibration { Level }
+import ./model { Candidate, Decision, Model, Step, Stop, root }
+
+const max_alternatives = 3
+
+// Anything under 0.1% would only be noise.
+const min_alternative_confidence = 1_000
+
+pub data Suggestion {
+  // The last step's prefix is the suggested code. There's no suggestion if there are no steps.
+  steps: List<Step>,
+  stop: Stop,
+  // The likeliest branches that weren't taken, on the way down or where the steps ended.
+  alternatives: List<Candidate>,
+  unknown_words: List<Text>,
+}
+
+// Returns the reason that testing doesn't back a step to this candidate.
+fn doubt(levels: [Level], depth: Size, candidate: Candidate) -> Stop? {
+  lowest = levels.get(depth)?.threshold else return :no_threshold(candidate.prefix.size)
+  if candidate.confidence < lowest { :below_threshold(candidate, lowest) } else { none }
+}
+
+pub fn suggest(model: Model, levels: [Level], words: [Text]) -> Suggestion {
+  claim every step in result.steps { model.is_fit_to_offer(step.to.prefix) }
+  claim every other in result.alternatives { model.is_fit_to_offer(other.prefix) }
+  claim every depth, step in result.steps {
+    depth < levels.size and levels[depth].threshold is some(lowest) and step.to.confidence >= lowest
+  }
+
+  claim if not words.any(word => model.tree.knows(word)) {
+    result.steps.is_empty() and result.alternatives.is_empty()
+  }
+
+  unknown_words = words.filter(word => not model.tree.knows(word))
+  var steps = List<Step>(), others = List<Candidate>(), reached = root()
+  loop {
+    candidates = model.candidates(reached, words)
+    decision = match model.decide(reached.prefix, candidates, words) {
+      :go(step) if doubt(levels, steps.size, step.to) is some(reason) => Decision.stop(reason)
+      decided => decided
+    }
+
+    match decision {
+      :go(step) => {
+        others.extend(candidates[1..])
+        reached = step.to
+        steps.push(step)
+      }
+      :stop(stop) => {
+        // With no known words, the candidates only show what is shipped most.
+        if stop is not :no_known_words { others.extend(candidates) }
+        return Suggestion { steps, stop, alternatives: leading(model, others), unknown_words }
+      }
+    }
+  }
+}
+
+fn leading(model: Model, candidates: [Candidate]) -> List<Candidate> {
+  var offered = candidates.filter(candidate => {
+    candidate.confidence >= min_alternative_confidence and model.objection(candidate.prefix) is none
+  })
+
+  offered.sort_by(candidate => -candidate.confidence)
+  offered.truncate(max_alternatives)
+  offered
+}

@@ -1,0 +1,97 @@
+import ./codes
+import ./helpers { example, small_model }
+import ./threshold { Confidence }
+import ./words { words_of }
+
+fn levels_at(thresholds: [Confidence?]) -> List<Level> {
+  List.filled_by(thresholds.size, at => Level {
+    digits: 2 * at + 2,
+    outcomes: [],
+    threshold: thresholds[at],
+  })
+}
+
+fn ask(
+  description: Str,
+  thresholds: [Confidence?] = [600_000, 600_000, 600_000, 600_000],
+) -> Suggestion {
+  suggest(small_model(), levels_at(thresholds), words_of(description))
+}
+
+fn Suggestion.code(self) -> Text { @steps.last()?.to.prefix else "" }
+fn Suggestion.others(self) -> List<Text> { @alternatives.map(other => other.prefix) }
+
+test "a full description gets a full code" {
+  found = ask("Acme cotton T-shirt")
+  expect found.steps.map(step => step.to.prefix) == ["61", "6109", "610910"]
+  expect found.stop == :complete and found.unknown_words == ["acme"]
+  expect found.others() == ["610990", "6110"]
+}
+
+test "a vague description stops early, and the branches below lead the alternatives" {
+  found = ask("T-shirt")
+  expect found.code() == "6109" and found.stop == :nothing_tips
+  expect found.others() == ["610910", "610990", "85"]
+}
+
+test "a threshold is met exactly, and not by a millionth less" {
+  reached = ask("cotton tshirt").steps[1].to
+  expect ask("cotton tshirt", [600_000, reached.confidence]).code() == "6109"
+  found = ask("cotton tshirt", [600_000, reached.confidence + 1, 600_000])
+  expect found.code() == "61" and found.stop == :below_threshold(reached, reached.confidence + 1)
+}
+
+test "a depth with no threshold isn't reached" {
+  expect ask("cotton tshirt", [600_000, none]).stop == :no_threshold(4)
+  expect ask("cotton tshirt", [600_000]).stop == :no_threshold(4)
+  expect ask("cotton tshirt", []).code() == ""
+}
+
+test "a retired or a rare branch isn't even an alternative" {
+  expect ask("mobile phone").code() == "8517" and not ask("mobile phone").others().has("851712")
+  expect ask("wool sweater").code() == "6110" and not ask("wool sweater").others().has("611011")
+}
+
+expect ask("live horse") == Suggestion {
+  steps: [],
+  stop: :no_known_words,
+  alternatives: [],
+  unknown_words: ["horse", "live"],
+}
+
+type Word = red | wool | hat | cap
+type MinExamples = Int where 1 <= it <= 3
+
+table Code  | digits: Str {
+  short     | "01"
+  first     | "0101"
+  second    | "010210"
+  third     | "010290"
+  elsewhere | "0201"
+}
+
+fn describe(words: [Word]) -> Text { words.map(word => word.name).join(" ") }
+
+test "whatever the history, what's offered is listed and has enough examples" (
+  rows: List<(List<Word>, Code)>,
+  listed: List<Code>,
+  asked: List<Word>,
+  min_examples: MinExamples,
+) {
+  examples = rows.map(((words, code)) => example(1, describe(words), code.digits))
+  var list = codes.CodeList.new()
+  for code in listed { list.add(code.digits, "") }
+  model = Model.new(examples, list, min_examples)
+  found = suggest(model, levels_at([0, 0, 0]), words_of(describe(asked)))
+  offered = found.steps.map(step => step.to.prefix) + found.others()
+  expect Set.of(offered).size == offered.size
+  for prefix in offered {
+    expect listed.any(code => code.digits.starts_with(prefix))
+    expect rows.count(((_, code)) => code.digits.starts_with(prefix)) >= min_examples
+    expect rows.any(((words, _)) => words.any(word => asked.has(word)))
+  }
+
+  for depth, step in found.steps {
+    expect step.to.prefix.size == 2 * depth + 2 and found.code().starts_with(step.to.prefix)
+  }
+}
