@@ -5,7 +5,9 @@ import ./codes { CodeList }
 import ./history { Example }
 import ./model { MinExamples, Model }
 import ./split { Split }
+import ./suggestion { Suggestion }
 import ./threshold { Accuracy }
+import ./words { words_of }
 
 pub data Policy { accuracy: Accuracy, min_examples: MinExamples, test_from: Date? }
 
@@ -32,4 +34,8 @@ pub fn learn(examples: [Example], take list: CodeList, policy: Policy) -> Adviso
   model = Model.new(halves.training, list, policy.min_examples)
   levels = calibration.calibrate(model, halves.testing, policy.accuracy)
   Advisor { test_from, examples: halves, model, levels }
+}
+
+pub fn Advisor.suggest(self, description: Str) -> Suggestion {
+  suggestion.suggest(@model, @levels, words_of(description))
 }

@@ -3,7 +3,8 @@ import cli
 import io
 import system
 import time { Date }
-import ./advisor { Policy }
+import ./advisor { Advisor, Policy }
+import ./answer
 import ./codes
 import ./history
 import ./model { MinExamples }
@@ -22,6 +23,8 @@ data Options {
 }
 
 type Command =
+  // suggest codes for these, or for each line of standard input
+  | suggest(descriptions: List<Text>)
   | report  // show the thresholds, and how they did in testing
 
 Options is cli.Cli { test_from as "--test-from DATE", command as "COMMAND" }
@@ -34,6 +37,26 @@ fn read_sheet<T: Owned>(file: cli.File, parse: fn(Str) -> T fails Mistake) -> T 
   parse(text) catch e {
     fail BadInput { message: "{file.text()}: line {e.line}: {e.message}" }
   }
+}
+
+fn each_description(given: [Text], visit: fn(Str) fails io.Error) {
+  if not given.is_empty() {
+    for description in given { visit(description) }
+    return
+  }
+
+  var line_number = 0
+  io.each_stdin_line(line => {
+    line_number += 1
+    visit(line.utf8()
+      else fail BadInput { message: "standard input: line {line_number}: it isn't UTF-8" })
+  })
+}
+
+fn suggest(learned: Advisor, descriptions: [Text]) {
+  io.with_stdout(add => each_description(descriptions, description => {
+    add(answer.text(description, learned.suggest(description), learned.model.list) + "\n")
+  }))
 }
 
 fn run(options: Options) {
@@ -50,6 +73,7 @@ fn run(options: Options) {
   }
 
   match options.command {
+    :suggest(descriptions) => suggest(learned, descriptions)
     :report => io.with_stdout(add => add(report.text(past, learned, options.accuracy)))
   }
 }

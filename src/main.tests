@@ -68,9 +68,9 @@ test "the report accounts for every shipment, and shows each depth" with scenari
        1  left out as they have no words
 
       Digits  Tried  Threshold  Passed   Right  Coverage
-           2     24   99.8994%      24  100.0%     92.3%
-           4     24   99.5053%      24  100.0%     92.3%
-           6     24   97.8547%      24  100.0%     92.3%
+           2     24   95.0000%      24  100.0%     92.3%
+           4     24   95.0000%      24  100.0%     92.3%
+           6     24   95.0000%      24  100.0%     92.3%
 
       Suggestions can go as deep as 6 digits.
       A depth needs 20 tests to pass, with 95% right.
@@ -120,5 +120,58 @@ test "a bad file or option is named" with scenarios {
     ).exit_code == 2
     write_file("h", "date,description,code\n3/1/26,hat,65\n")
     expect tariff("report") == refusal(1, "h: line 2: \"3/1/26\" isn't a date such as 2026-03-31")
+  })
+}
+
+test "a suggestion shows its steps, their words and the alternatives" with scenarios {
+  with_tool(() => {
+    expect tariff(`suggest "Acme cotton T-shirt"`) == CommandResult {
+      stdout: """
+        Acme cotton T-shirt
+          Suggestion    6109.10  98.8%  Of cotton
+          Tipped by     61       99.9%  cotton, tshirt
+                        6109     99.5%  tshirt
+                        6109.10  98.8%  cotton
+          Alternatives  6109.90   0.6%  Of other materials
+                        6110      0.4%
+          Stops there, as the current list goes no deeper.
+          Unknown words: acme
+
+
+        """,
+    }
+  })
+}
+
+table Case    | description: Str                             | says: Str {
+  unknown     | "live horse"                                 | "No suggestion, as none of its words was seen in training."
+  only_tested | "kayak paddle"                               | "No suggestion, as none of its words was seen in training."
+  bare        | "T-shirt"                                    | "Stops there, as no word sets the likeliest branch apart from the next."
+  stray       | "steel bolt m01x731815x0 m01x731815x1 nylon" | "only 7318.15 has been used here, and never with: nylon"
+  mixed       | "cotton nylon T-shirt"                       | "Stops there, as 6109.10 has"
+  rare        | "wool sweater"                               | "the likeliest branch, 6110.11, has only 4 examples."
+  only_branch | "steel bolt"                                 | "(the only branch used)"
+  escape      | "a\u{1b}[2Jb"                                | "a\u{fffd}[2Jb\n"
+}
+
+test "each answer says why it went no further" with scenarios {
+  asked = each(Case.all)
+  with_tool(() => {
+    expect tariff("suggest", input: asked.description).stdout.contains(asked.says)
+  })
+}
+
+test "lines of input are answered as arguments are, up to one that isn't text" with scenarios {
+  with_tool(() => {
+    both = tariff("suggest bolt 'nylon T-shirt'")
+    expect tariff("suggest", input: "bolt\r\nnylon T-shirt\n") == both
+    expect run_command("suggest --history h --codes c", input: concat([
+      "bolt\nnylon T-shirt\n",
+      [0xff],
+    ]))
+      == CommandResult {
+        ..refusal(1, "standard input: line 3: it isn't UTF-8"),
+        stdout: both.stdout,
+      }
   })
 }

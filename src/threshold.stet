@@ -6,7 +6,7 @@ pub const certain = 1_000_000
 pub type Confidence = Int where 0 <= it <= certain
 
 // The percentage of tested suggestions that have to be right.
-pub type Accuracy = Int where 50 <= it <= 99
+pub type Accuracy = Int where 50 < it < 100
 
 pub data Outcome { confidence: Confidence, is_right: Bool }
 
@@ -52,8 +52,12 @@ pub fn choose(outcomes: [Outcome], accuracy: Accuracy) -> Confidence? {
 
     to_spare = right * 100 - passed * accuracy
     if passed >= tests_needed(accuracy) and to_spare >= most_to_spare {
-      proof top_of_ranking(outcomes, ranked, passed, outcome.confidence)
-      chosen = outcome.confidence
+      // If every test passed, none speaks against a lower confidence. Clean test data shouldn't
+      // make the threshold stricter than the accuracy that was asked for.
+      ceiling = if passed == ranked.size { accuracy * (certain / 100) } else { certain }
+      lowest = min(outcome.confidence, ceiling)
+      proof top_of_ranking(outcomes, ranked, passed, lowest)
+      chosen = lowest
       most_to_spare = to_spare
     }
   }

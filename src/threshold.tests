@@ -11,14 +11,19 @@ test "a threshold needs enough tests" {
 }
 
 test "a tie passes or fails as a whole" {
-  expect choose(tests_at(certain, 38, 2), 95) == certain
-  expect choose(tests_at(certain, 37, 2), 95) is none
+  expect choose(tests_at(900_000, 38, 2), 95) == 900_000
+  expect choose(tests_at(900_000, 37, 2), 95) is none
 }
 
 test "easy cases don't pay for doubtful ones" {
   easy = tests_at(990_000, 1_000, 0)
   expect choose(tests_at(600_000, 12, 8) + easy, 95) == 990_000
   expect choose(tests_at(600_000, 19, 1) + easy, 95) == 600_000
+}
+
+test "if every test passes, the threshold is no stricter than the accuracy" {
+  expect choose(tests_at(certain, 50, 0), 95) == 950_000
+  expect choose(tests_at(certain, 50, 0) + tests_at(990_000, 0, 1), 95) == certain
 }
 
 test "even odds are never trusted, however well they did" {
@@ -40,7 +45,8 @@ test "the choice is the best of all thresholds" (
     gain = passed.sum(outcome => if outcome.is_right { 100 - accuracy } else { -accuracy })
     is_enough = passed.size >= 20 and passed.size * (100 - accuracy) >= 100
     if is_enough and gain >= 0 and passed.any(outcome => outcome.confidence == threshold) {
-      candidates.push((-gain, threshold))
+      is_all = passed.size == outcomes.size
+      candidates.push((-gain, if is_all { min(threshold, accuracy * 10_000) } else { threshold }))
     }
   }
 

@@ -1,0 +1,72 @@
+// Words a suggestion for the person who asked.
+import printf
+import unicode
+import ./codes { CodeList, dotted }
+import ./model { Candidate, Step, Stop }
+import ./percent
+import ./suggestion { Suggestion }
+
+const max_tipping_words = 3
+
+fn reason(stop: Stop) -> Text {
+  match stop {
+    :no_known_words => "none of its words was seen in training"
+    :complete => "the current list goes no deeper"
+    :no_history => "the training examples go no deeper"
+    :retired => "the likeliest branch isn't in the current list"
+    :too_few_examples(prefix, count) =>
+      "the likeliest branch, {dotted(prefix)}, has only {count.with_noun("example", "examples")}"
+    :nothing_tips => "no word sets the likeliest branch apart from the next"
+    :stray_words(prefix, words) =>
+      "only {dotted(prefix)} has been used here, and never with: {words.join(", ")}"
+    :no_threshold(digits) => "testing hasn't shown that {digits} digits can be trusted"
+    :below_threshold(candidate, lowest) => {
+      confidence = percent.exact(candidate.confidence)
+      "{dotted(candidate.prefix)} has {confidence}, and the threshold is {percent.exact(lowest)}"
+    }
+  }
+}
+
+fn strongest_words(step: Step) -> Text {
+  step.tipping_words.first_items(max_tipping_words).join(", ")
+}
+
+fn candidate_row(candidate: Candidate, note: Str) -> List<Text> {
+  ["", dotted(candidate.prefix), percent.rounded(candidate.confidence), note]
+}
+
+// Puts a label on the first of the rows.
+fn labeled(label: Str, take rows: List<List<Text>>) -> List<List<Text>> {
+  if edit rows.get(0) is some(first) { first[0] = "  {label}" }
+  rows
+}
+
+// Returns a paragraph for a terminal.
+pub fn text(description: Str, found: Suggestion, list: CodeList) -> Text {
+  var output = "{printf.replace_control_chars(description)}\n"
+  steps = found.steps.map(step => {
+    candidate_row(
+      step.to,
+      if step.tipping_words.is_empty() { "(the only branch used)" } else { strongest_words(step) },
+    )
+  })
+
+  alternatives = found.alternatives.map(other => candidate_row(other, list.title(other.prefix)))
+  var rows = labeled("Tipped by", steps) + labeled("Alternatives", alternatives)
+  if found.steps.last() is some(last) {
+    rows = labeled("Suggestion", [candidate_row(last.to, list.title(last.to.prefix))]) + rows
+    output.add(table_of(rows))
+    output.add("  Stops there, as {reason(found.stop)}.\n")
+  } else {
+    output.add("  No suggestion, as {reason(found.stop)}.\n")
+    output.add(table_of(rows))
+  }
+
+  if not found.unknown_words.is_empty() {
+    output.add("  Unknown words: {found.unknown_words.join(", ")}\n")
+  }
+
+  output
+}
+
+fn table_of(rows: [List<Text>]) -> Text { unicode.format_table(rows, [:left, :left, :right]) }
