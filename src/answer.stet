@@ -11,6 +11,7 @@ const max_tipping_words = 3
 fn reason(stop: Stop) -> Text {
   match stop {
     :no_known_words => "none of its words was seen in training"
+    :mostly_unknown_words => "most of its words weren't seen in training"
     :complete => "the current list goes no deeper"
     :no_history => "the training examples go no deeper"
     :retired => "the likeliest branch isn't in the current list"

@@ -28,6 +28,7 @@ pub data Step { to: Candidate, tipping_words: List<Text> }
 // Why a suggestion goes no deeper.
 pub type Stop =
   | no_known_words
+  | mostly_unknown_words
   | complete
   | no_history
   | retired
@@ -62,6 +63,13 @@ pub fn Model.candidates(self, from: Candidate, words: [Text]) -> List<Candidate>
   })
 }
 
+// To an importer of T-shirts, "cotton bed sheet" would otherwise read as just "cotton". Part
+// numbers are expected to be new, so unknown words with a digit don't count.
+fn Model.is_mostly_unknown(self, words: [Text]) -> Bool {
+  unknown = words.count(word => not @tree.knows(word) and not word.chars.any(c => c.is_digit()))
+  unknown > words.count(word => @tree.knows(word))
+}
+
 // Only the leader is ever chosen. If it can't be, the runner-up doesn't take its place.
 pub fn Model.decide(self, parent: Str, candidates: [Candidate], words: [Text]) -> Decision {
   claim if result is :go(step) { @is_fit_to_offer(step.to.prefix) }
@@ -69,6 +77,7 @@ pub fn Model.decide(self, parent: Str, candidates: [Candidate], words: [Text]) -
   claim if not words.any(word => @tree.knows(word)) { result is :stop(:no_known_words) }
 
   if not words.any(word => @tree.knows(word)) { return :stop(:no_known_words) }
+  if @is_mostly_unknown(words) { return :stop(:mostly_unknown_words) }
   if @list.child_count(parent) == 0 { return :stop(:complete) }
   leader = candidates.first() else return :stop(:no_history)
   if @objection(leader.prefix) is some(reason) { return :stop(reason) }

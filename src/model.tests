@@ -44,3 +44,8 @@ test "a candidate's confidence is a share of its parent's" {
   found = small_model().candidates(Candidate { prefix: "6109", confidence: 700_001 }, ["tshirt"])
   expect found.map(candidate => candidate.confidence) == [600_000, 100_000]
 }
+
+test "one familiar word doesn't classify unfamiliar goods" {
+  expect decision("", "cotton bed sheet") == :stop(:mostly_unknown_words)
+  expect goes("", each("acme tshirt", "tshirt zx81 qr7")) == ("61", ["tshirt"])
+}
