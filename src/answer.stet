@@ -1,4 +1,5 @@
 // Words a suggestion for the person who asked.
+import csv
 import printf
 import unicode
 import ./codes { CodeList, dotted }
@@ -71,3 +72,38 @@ pub fn text(description: Str, found: Suggestion, list: CodeList) -> Text {
 }
 
 fn table_of(rows: [List<Text>]) -> Text { unicode.format_table(rows, [:left, :left, :right]) }
+
+// Returns a writer that holds the header. It marks codes as text, or a spreadsheet would read
+// 0101.20 as 101.2.
+pub fn spreadsheet() -> csv.Writer {
+  var writer = csv.Writer.for_people(',', [:general, :codes], line_ending: :lf)
+  writer.write_row([
+    "description", "code", "confidence", "title", "tipped_by", "alternatives", "stopped_because",
+    "unknown_words",
+  ])
+  writer
+}
+
+// Returns the cells of a row for `spreadsheet`.
+pub fn cells(description: Str, found: Suggestion, list: CodeList) -> List<Text> {
+  suggested: List<Text> = if found.steps.last()?.to is some(last) {
+    [dotted(last.prefix), percent.rounded(last.confidence), list.title(last.prefix)]
+  } else {
+    ["", "", ""]
+  }
+
+  tipped_by = found.steps
+    .filter(step => not step.tipping_words.is_empty())
+    .map(step => "{dotted(step.to.prefix)}: {strongest_words(step)}")
+  alternatives =
+    found.alternatives.map(other => "{dotted(other.prefix)} ({percent.rounded(other.confidence)})")
+  var row: List<Text> = [description]
+  row.extend(suggested)
+  row.extend([
+    tipped_by.join("; "),
+    alternatives.join("; "),
+    reason(found.stop),
+    found.unknown_words.join(", "),
+  ])
+  row
+}

@@ -23,9 +23,12 @@ data Options {
 }
 
 type Command =
-  // suggest codes for these, or for each line of standard input
-  | suggest(descriptions: List<Text>)
-  | report  // show the thresholds, and how they did in testing
+  | suggest(descriptions: List<Text>, Output)  // suggest codes, for lines of input if none is given
+  | report                                     // show the thresholds, and how they did in testing
+
+data Output {
+  csv: Bool,  // print a row for each description, for a spreadsheet
+}
 
 Options is cli.Cli { test_from as "--test-from DATE", command as "COMMAND" }
 
@@ -53,10 +56,21 @@ fn each_description(given: [Text], visit: fn(Str) fails io.Error) {
   })
 }
 
-fn suggest(learned: Advisor, descriptions: [Text]) {
+fn print_paragraphs(learned: Advisor, descriptions: [Text]) {
   io.with_stdout(add => each_description(descriptions, description => {
     add(answer.text(description, learned.suggest(description), learned.model.list) + "\n")
   }))
+}
+
+fn print_rows(learned: Advisor, descriptions: [Text]) {
+  var writer = answer.spreadsheet()
+  io.with_stdout(add => {
+    add(writer.take_text())
+    each_description(descriptions, description => {
+      writer.write_row(answer.cells(description, learned.suggest(description), learned.model.list))
+      add(writer.take_text())
+    })
+  })
 }
 
 fn run(options: Options) {
@@ -73,7 +87,8 @@ fn run(options: Options) {
   }
 
   match options.command {
-    :suggest(descriptions) => suggest(learned, descriptions)
+    :suggest(descriptions, output) if output.csv => print_rows(learned, descriptions)
+    :suggest(descriptions, _) => print_paragraphs(learned, descriptions)
     :report => io.with_stdout(add => add(report.text(past, learned, options.accuracy)))
   }
 }

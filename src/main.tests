@@ -1,4 +1,5 @@
 // These tests run the real main on a simulated machine.
+import csv
 import server/scenarios { CommandResult, run_command, write_file }
 
 const code_list = """
@@ -173,5 +174,22 @@ test "lines of input are answered as arguments are, up to one that isn't text" w
         ..refusal(1, "standard input: line 3: it isn't UTF-8"),
         stdout: both.stdout,
       }
+  })
+}
+
+test "CSV has a row for every line, and no cell that a spreadsheet would run" with scenarios {
+  with_tool(() => {
+    printed = csv.rows(
+      tariff("suggest --csv", input: "Acme cotton T-shirt\n\n=horse(\"a\",b)\n").stdout,
+      ',',
+    )
+    unknown = "none of its words was seen in training"
+    expect printed.map(row => row.join("|")) == [
+      "description|code|confidence|title|tipped_by|alternatives|stopped_because|unknown_words",
+      "Acme cotton T-shirt|'6109.10|98.8%|Of cotton|61: cotton, tshirt; 6109: tshirt; 6109.10: cotton"
+        + "|6109.90 (0.6%); 6110 (0.4%)|the current list goes no deeper|acme",
+      "||||||{unknown}|",
+      "'=horse(\"a\",b)||||||{unknown}|b, horse",
+    ]
   })
 }
