@@ -23,8 +23,21 @@ pub type Advisor {
   pub readonly model: Model,
   pub readonly levels: List<Level>,
 }
+  claim @model.tree.is_backed_by(@examples.training)
 
 pub fn learn(examples: [Example], take list: CodeList, policy: Policy) -> Advisor {
+  claim if succeeds {
+    identical(result.model.list, old list) and result.model.min_examples == policy.min_examples
+  }
+
+  claim if succeeds {
+    every trained in result.examples.training { examples.has(trained) }
+  }
+
+  claim if succeeds {
+    every level in result.levels { level.is_sound(policy.accuracy) }
+  }
+
   default_start = split.last_quarter_start(examples) else fail CannotLearn.too_few_dates
   test_from = policy.test_from else default_start
   halves = split.split_at(examples, test_from)
@@ -36,6 +49,26 @@ pub fn learn(examples: [Example], take list: CodeList, policy: Policy) -> Adviso
   Advisor { test_from, examples: halves, model, levels }
 }
 
+// Says that a prefix is current, and that enough of the training examples were approved under it.
+spec fn Advisor.may_offer(self, prefix: Str) -> Bool {
+  @model.list.has_code_under(prefix)
+    and @examples.training.count(example => example.code.starts_with(prefix)) >= @model.min_examples
+}
+
 pub fn Advisor.suggest(self, description: Str) -> Suggestion {
+  claim every step in result.steps { @may_offer(step.to.prefix) }
+  claim every other in result.alternatives { @may_offer(other.prefix) }
+  claim every depth, step in result.steps {
+    depth < @levels.size
+      and @levels[depth].threshold is some(lowest)
+      and step.to.confidence >= lowest
+  }
+
+  claim if every word in words_of(description) {
+    every example in @examples.training { not example.words.has(word) }
+  } {
+    result.steps.is_empty() and result.alternatives.is_empty()
+  }
+
   suggestion.suggest(@model, @levels, words_of(description))
 }

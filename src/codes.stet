@@ -22,6 +22,7 @@ pub fn read_code(row: sheet.Row) -> Text {
 // Returns the branches that lead to a code, from its chapter down to the code itself.
 pub fn prefixes(code: Str) -> List<Text> {
   claim every prefix in result { code.starts_with(prefix) }
+  claim every depth, prefix in result { prefix.size == (depth + 1) * level_digits }
 
   var found = List<Text>()
   for size in level_digits..=code.size by level_digits { found.push(code[..size]) }
@@ -58,6 +59,10 @@ pub fn CodeList.new() -> CodeList { CodeList {} }
 
 // If a code is listed twice, its first title stays.
 pub fn CodeList.add(edit self, code: Str, title: Str) {
+  claim every other: Text {
+    @titles.has(other) == (other == code or (old @titles).has(other))
+  }
+
   _ = @titles.get_or_insert(code, title)
   for prefix in prefixes(code) {
     if @branches.add(prefix) { @child_counts.increment(parent(prefix)) }

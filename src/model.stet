@@ -14,6 +14,9 @@ pub type Model {
 }
 
 pub fn Model.new(training: [Example], take list: CodeList, min_examples: MinExamples) -> Model {
+  claim result.tree.is_backed_by(training)
+  claim identical(result.list, old list) and result.min_examples == min_examples
+
   Model { tree: tree.train(training), list, min_examples }
 }
 

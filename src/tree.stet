@@ -21,6 +21,11 @@ type Branch {
 }
 
 fn Branch.learn(edit self, words: [Text]) {
+  claim @examples == old @examples + 1
+  claim every word: Text {
+    @word_counts.has(word) == ((old @word_counts).has(word) or words.has(word))
+  }
+
   @examples += 1
   for word in words { @word_counts.increment(word) }
 }
@@ -36,15 +41,52 @@ fn Branch.likelihood(self, word: Str, parent_rate: F64) -> F64 {
 // The branches are keyed by their prefixes, and the root's is "".
 pub type Tree { branches: Map<Text, Branch> }
 
+// Says that the tree has no example, and no word, that isn't among these.
+pub spec fn Tree.is_backed_by(self, examples: [Example]) -> Bool {
+  (every prefix: Text {
+    @example_count(prefix) <= examples.count(example => example.code.starts_with(prefix))
+  })
+    and every word: Text {
+      not @knows(word) or any example in examples { example.words.has(word) }
+    }
+}
+
 pub fn train(examples: [Example]) -> Tree {
+  claim result.is_backed_by(examples)
+
   var tree = Tree { branches: Map.of_pairs([("", Branch {})]) }
-  for example in examples { tree.learn(example) }
+  for at, example in examples {
+    invariant tree.is_backed_by(examples[..at])
+
+    tree.learn(example)
+  }
+
   tree
 }
 
 fn Tree.learn(edit self, example: Example) {
+  claim every prefix: Text {
+    @example_count(prefix)
+      <= (old self).example_count(prefix) + Int(example.code.starts_with(prefix))
+  }
+
+  claim every word: Text {
+    not @knows(word) or (old self).knows(word) or example.words.has(word)
+  }
+
   @branches[""].learn(example.words)
-  for prefix in codes.prefixes(example.code) {
+  prefixes = codes.prefixes(example.code)
+  for at, prefix in prefixes {
+    invariant every other: Text {
+      @example_count(other)
+        <= (old self).example_count(other)
+          + Int(example.code.starts_with(other) and other.size <= at * codes.level_digits)
+    }
+
+    invariant every word: Text {
+      not @knows(word) or (old self).knows(word) or example.words.has(word)
+    }
+
     if not @branches.has(prefix) { @branches[codes.parent(prefix)].children.push(prefix) }
     @branches.get_or_insert(prefix, Branch {}).learn(example.words)
   }
