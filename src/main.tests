@@ -193,3 +193,23 @@ test "CSV has a row for every line, and no cell that a spreadsheet would run" wi
     ]
   })
 }
+
+test "a damaged history is used or refused, and never crashes the tool" (
+  position: u16,
+  new_byte: u8?,
+) with scenarios {
+  var damaged = copy shipments().bytes
+  at = Int(position) % damaged.size
+  if new_byte is some(byte) { damaged[at] = byte } else { damaged.truncate(at) }
+  with_tool(() => {
+    write_file("h", damaged)
+    ran = tariff("suggest 'cotton T-shirt'")
+    if damaged.utf8() is none {
+      expect ran.exit_code == 2 and ran.stdout == ""
+    } else if ran.exit_code == 0 {
+      expect ran.stdout.starts_with("cotton T-shirt\n") and ran.stderr == ""
+    } else {
+      expect ran.exit_code == 1 and ran.stdout == "" and ran.stderr.starts_with("tariff: h: ")
+    }
+  })
+}
