@@ -65,7 +65,8 @@ fn print_paragraphs(learned: Advisor, descriptions: [Text]) {
 fn print_rows(learned: Advisor, descriptions: [Text]) {
   var writer = answer.spreadsheet()
   io.with_stdout(add => {
-    add(writer.take_text())
+    // Without a byte-order mark, Excel garbles letters that aren't ASCII.
+    add("\u{feff}{writer.take_text()}")
     each_description(descriptions, description => {
       writer.write_row(answer.cells(description, learned.suggest(description), learned.model.list))
       add(writer.take_text())

@@ -183,6 +183,7 @@ test "CSV has a row for every line, and no cell that a spreadsheet would run" wi
       tariff("suggest --csv", input: "Acme cotton T-shirt\n\n=horse(\"a\",b)\n").stdout,
       ',',
     )
+    expect tariff("suggest --csv").stdout.starts_with("\u{feff}description,")
     unknown = "none of its words was seen in training"
     expect printed.map(row => row.join("|")) == [
       "description|code|confidence|title|tipped_by|alternatives|stopped_because|unknown_words",

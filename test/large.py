@@ -56,7 +56,7 @@ fresh = [shipment() for _ in range(FRESH_ROWS)]
 printed = subprocess.run(
     [os.environ["PROGRAM"], "suggest", "--csv", "--history", "history.csv", "--codes", "codes.csv"],
     input="\n".join(description for description, _ in fresh),
-    stdout=subprocess.PIPE, text=True, check=True,
+    stdout=subprocess.PIPE, encoding="utf-8-sig", check=True,
 ).stdout
 answers = list(csv.DictReader(printed.splitlines()))
 assert [answer["description"] for answer in answers] == [description for description, _ in fresh]
