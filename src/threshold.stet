@@ -39,6 +39,8 @@ pub fn choose(outcomes: [Outcome], accuracy: Accuracy) -> Confidence? {
   for at, outcome in ranked {
     invariant right == ranked[..at].count(seen => seen.is_right)
     invariant most_to_spare >= 0
+
+    // The best threshold so far would already be a sound answer.
     invariant if chosen is some(threshold) {
       threshold > certain / 2 and is_borne_out(threshold, outcomes, accuracy)
     }
