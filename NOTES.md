@@ -15,3 +15,29 @@
 4. A description with no known words gets no suggestion.
 5. A branch with too few examples is never chosen.
 6. A suggestion only goes as deep as testing showed to be accurate enough.
+
+## Other rules
+- Descriptions are identical if they have the same words, whatever their case, order, punctuation
+  or repeats. Bare numbers and English filler such as "of" aren't words. "T-shirt" and "men's" are
+  one word each. Plurals are different words from their singulars.
+- An example is a description with its code. It counts once however often it's shipped, and has the
+  date of its first shipment. A row with no words is left out.
+- If a description is approved with a new code in the test period, it's tested and not trained on.
+- A day is never divided between training and testing. A history with nothing on one side is refused.
+- A code is pairs of digits, with any dots or spaces. A bad code or date refuses the whole file.
+- Other columns and blank rows are ignored. Semicolons, tabs or bars may separate the cells.
+- A retired or rare branch still competes. If it leads, the suggestion stops above it, and doesn't
+  go to the runner-up. It's never an alternative.
+- A step needs a word that makes its branch twice as likely as the runner-up.
+- If only one branch was ever used, it's taken without such a word. But if the list has others, a
+  known word that was never seen in that branch stops the suggestion.
+- A description with more unknown words than known ones gets no suggestion, only alternatives.
+  Unknown words with a digit, such as part numbers, don't count.
+- A confidence is in the whole prefix. There are up to 3 alternatives, each of 0.1% or more, and up
+  to 3 tipping words for each step.
+- A threshold is above 50%, and is lowered only past tests that meet the accuracy on their own. If
+  every test passes it, it's no higher than the accuracy.
+- A depth needs 20 tests to pass, or enough to allow one miss if that's more (100 for 99%). Nothing
+  goes to or past a depth that has no threshold.
+- A test whose approved code is short doesn't judge suggestions that go on below that code.
+- In CSV output, a cell that a spreadsheet would run, or a code that it would alter, begins with '.
