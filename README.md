@@ -58,7 +58,7 @@ hopeful. And it only knows goods like those in the history: a specialist still h
 - Every suggestion and alternative begins a code in the list, and has at least the minimum number
   of training examples under it.
 - No description's words are in both training and testing, and every test example is dated later
-  than every training example. The models have no word from outside the training examples.
+  than every training example. A word counts as known only if a training example has it.
 - A description with no word from the training examples gets no suggestion and no alternatives.
 - Each step of a suggestion meets its depth's threshold. Among the test outcomes that were recorded
   for that depth, at least 20 meet the threshold, and at least the required share of those is right.
