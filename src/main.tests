@@ -214,3 +214,209 @@ test "a damaged history is used or refused, and never crashes the tool" (
     }
   })
 }
+
+// A shop that has imported bags and clothes, but never shoes or coats.
+const shop_list = """
+  code,title
+  42,Leather and travel goods
+  4202,Bags
+  4202.21,Handbags of leather
+  4202.22,Handbags of textile
+  61,Knitted clothing
+  6109.10,T-shirts of cotton
+  6110.11,Sweaters of wool
+  6403.99,Leather footwear
+  """
+
+table Product | description: Str  | code: Str {
+  leather_bag | "leather handbag" | "4202.21"
+  canvas_bag  | "canvas handbag"  | "4202.22"
+  tshirt      | "cotton T-shirt"  | "6109.10"
+  sweater     | "wool sweater"    | "6110.11"
+}
+
+// Each product comes in black as often as in red, and each shipment has its own part number.
+fn shop_history(products: [Product], trained_each: Int, tested_each: Int) -> Text {
+  var text = "date,description,code\n", part_number = 0
+  for (date, count) in [("2026-01-05", trained_each), ("2026-09-01", tested_each)] {
+    for product in products {
+      for at in 0..count {
+        part_number += 1
+        color = if at % 2 == 0 { "black" } else { "red" }
+        text.add("{date},{color} {product.description} p{part_number},{product.code}\n")
+      }
+    }
+  }
+
+  text
+}
+
+fn bags_and_clothes() -> Text { shop_history(Product.all, 16, 6) }
+
+fn with_shop(past: Text, scene: fn()) {
+  scenarios.run(main, autostart: false, files: [("h", past), ("c", shop_list)], scene)
+}
+
+test "a familiar material doesn't classify unfamiliar goods" with scenarios {
+  with_shop(bags_and_clothes(), () => {
+    expect tariff("suggest 'leather shoes' 'wool coat'").stdout == """
+      leather shoes
+        No suggestion, as only one word, leather, points to 42, and an unknown word may name the goods.
+        Alternatives  42  98.7%  Leather and travel goods
+                      61   1.2%  Knitted clothing
+        Unknown words: shoes
+
+      wool coat
+        No suggestion, as only one word, wool, points to 61, and an unknown word may name the goods.
+        Alternatives  61  98.7%  Knitted clothing
+                      42   1.2%  Leather and travel goods
+        Unknown words: coat
+
+
+      """
+  })
+}
+
+test "neither a neutral word nor a repeat is a second tipping word" with scenarios {
+  with_shop(bags_and_clothes(), () => {
+    expect tariff("suggest 'black leather shoes' 'leather LEATHER shoes'").stdout == """
+      black leather shoes
+        No suggestion, as only one word, leather, points to 42, and an unknown word may name the goods.
+        Alternatives  42  98.7%  Leather and travel goods
+                      61   1.2%  Knitted clothing
+        Unknown words: shoes
+
+      leather LEATHER shoes
+        No suggestion, as only one word, leather, points to 42, and an unknown word may name the goods.
+        Alternatives  42  98.7%  Leather and travel goods
+                      61   1.2%  Knitted clothing
+        Unknown words: shoes
+
+
+      """
+  })
+}
+
+test "beside a new brand, the chapter needs two tipping words and deeper steps don't"
+    with scenarios {
+  with_shop(bags_and_clothes(), () => {
+    expect tariff("suggest 'Acme leather handbag' 'Acme handbag'").stdout == """
+      Acme leather handbag
+        Suggestion    4202.21  98.7%  Handbags of leather
+        Tipped by     42       99.9%  handbag, leather
+                      4202     99.9%  (the only branch used)
+                      4202.21  98.7%  leather
+        Alternatives  4202.22   1.2%  Handbags of textile
+        Stops there, as the current list goes no deeper.
+        Unknown words: acme
+
+      Acme handbag
+        No suggestion, as only one word, handbag, points to 42, and an unknown word may name the goods.
+        Alternatives  42  99.3%  Leather and travel goods
+                      61   0.6%  Knitted clothing
+        Unknown words: acme
+
+
+      """
+  })
+}
+
+test "one tipping word is enough alone, or beside a part number" with scenarios {
+  with_shop(bags_and_clothes(), () => {
+    expect tariff("suggest 'sweater XK200' sweater").stdout == """
+      sweater XK200
+        Suggestion    6110.11  97.5%  Sweaters of wool
+        Tipped by     61       98.7%  sweater
+                      6110     97.5%  sweater
+                      6110.11  97.5%  (the only branch used)
+        Alternatives  42        1.2%  Leather and travel goods
+                      6109      1.2%
+        Stops there, as the current list goes no deeper.
+        Unknown words: xk200
+
+      sweater
+        Suggestion    6110.11  97.5%  Sweaters of wool
+        Tipped by     61       98.7%  sweater
+                      6110     97.5%  sweater
+                      6110.11  97.5%  (the only branch used)
+        Alternatives  42        1.2%  Leather and travel goods
+                      6109      1.2%
+        Stops there, as the current list goes no deeper.
+
+
+      """
+  })
+}
+
+test "no tipping word, or mostly unknown words, is the reason where it applies" with scenarios {
+  with_shop(bags_and_clothes(), () => {
+    expect tariff("suggest 'black shoes' 'cotton bed sheet'").stdout == """
+      black shoes
+        No suggestion, as no word sets the likeliest branch apart from the next.
+        Alternatives  42  50.0%  Leather and travel goods
+                      61  50.0%  Knitted clothing
+        Unknown words: shoes
+
+      cotton bed sheet
+        No suggestion, as most of its words weren't seen in training.
+        Alternatives  61  98.7%  Knitted clothing
+                      42   1.2%  Leather and travel goods
+        Unknown words: bed, sheet
+
+
+      """
+  })
+}
+
+test "if training has one chapter, an unknown word calls for two known ones" with scenarios {
+  past = shop_history([:tshirt, :sweater], 16, 10)
+  with_shop(past, () => {
+    expect tariff("suggest 'wool coat' 'Acme wool sweater'").stdout == """
+      wool coat
+        No suggestion, as only one word, wool, points to 61, and an unknown word may name the goods.
+        Alternatives  61  100.0%  Knitted clothing
+        Unknown words: coat
+
+      Acme wool sweater
+        Suggestion  6110.11   99.9%  Sweaters of wool
+        Tipped by   61       100.0%  (the only branch used)
+                    6110      99.9%  sweater, wool
+                    6110.11   99.9%  (the only branch used)
+        Stops there, as the current list goes no deeper.
+        Unknown words: acme
+
+
+      """
+  })
+}
+
+test "a test shipment whose chapter would rest on one word isn't tried" with scenarios {
+  past = bags_and_clothes()
+    + "2026-09-01,leather shoes,6403.99\n2026-09-01,Acme leather handbag,4202.21\n"
+  with_shop(past, () => {
+    expect tariff("report").stdout == """
+      Shipments:
+      64  trained on, from before 2026-09-01
+      26  tested with, from that date on
+
+      Digits  Tried  Threshold  Passed   Right  Coverage
+           2     25   95.0000%      25  100.0%     96.1%
+           4     25   95.0000%      25  100.0%     96.1%
+           6     25   95.0000%      25  100.0%     96.1%
+
+      Suggestions can go as deep as 6 digits.
+      A depth needs 20 tests to pass, with 95% right.
+
+      """
+  })
+}
+
+test "CSV names the lone word too, even if the chapter has no threshold" with scenarios {
+  accuracy = each(95, 99)
+  with_shop(bags_and_clothes(), () => {
+    printed = csv.rows(tariff("suggest --csv --accuracy {accuracy} 'leather shoes'").stdout, ',')
+    expect printed[1].join("|")
+      == "leather shoes|||||42 (98.7%); 61 (1.2%)"
+        + "|only one word, leather, points to 42, and an unknown word may name the goods|shoes"
+  })
+}

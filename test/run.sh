@@ -22,6 +22,10 @@ expect_code "M8 hex nut" 7318.16
 expect_code "serving tray" ""
 expect_code "cotton bed sheet" ""
 expect_code "live horses" ""
+expect_code "leather shoes" ""
+expect_code "wool coat" ""
+expect_code "Acme handbag" ""
+expect_code "Acme leather handbag" 4202.21
 
 # The order of the history's rows doesn't matter.
 tariff report > expected
