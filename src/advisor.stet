@@ -3,7 +3,7 @@ import time { Date }
 import ./calibration { Level }
 import ./codes { CodeList }
 import ./history { Example }
-import ./model { MinExamples, Model }
+import ./model { MinExamples, Model, Step }
 import ./split { Split }
 import ./suggestion { Suggestion }
 import ./threshold { Accuracy }
@@ -55,6 +55,15 @@ spec fn Advisor.may_offer(self, prefix: Str) -> Bool {
     and @examples.training.count(example => example.code.starts_with(prefix)) >= @model.min_examples
 }
 
+spec fn Advisor.was_trained_on(self, word: Text) -> Bool {
+  any example in @examples.training { example.words.has(word) }
+}
+
+// Says that a word tipped the step to a chapter. Any trained word will do if it had no rival.
+spec fn Advisor.points_to(self, word: Text, chapter: Step) -> Bool {
+  @was_trained_on(word) and (chapter.tipping_words.has(word) or @model.tree.child_count("") == 1)
+}
+
 pub fn Advisor.suggest(self, description: Str) -> Suggestion {
   claim every step in result.steps { @may_offer(step.to.prefix) }
   claim every other in result.alternatives { @may_offer(other.prefix) }
@@ -68,6 +77,18 @@ pub fn Advisor.suggest(self, description: Str) -> Suggestion {
     every example in @examples.training { not example.words.has(word) }
   } {
     result.steps.is_empty() and result.alternatives.is_empty()
+  }
+
+  // An unknown word may name the goods, unless it's a part number. Beside one, a chapter never
+  // rests on one word.
+  claim if result.steps.first() is some(chapter) and any word in words_of(description) {
+    not @was_trained_on(word) and not word.chars.any(c => c.is_digit())
+  } {
+    any first in words_of(description) {
+      any second in words_of(description) {
+        first != second and @points_to(first, chapter) and @points_to(second, chapter)
+      }
+    }
   }
 
   suggestion.suggest(@model, @levels, words_of(description))

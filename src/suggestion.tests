@@ -95,3 +95,32 @@ test "whatever the history, what's offered is listed and has enough examples" (
     expect step.to.prefix.size == 2 * depth + 2 and found.code().starts_with(step.to.prefix)
   }
 }
+
+test "whatever the history, an unknown word takes away just the chapters that rest on one word" (
+  rows: List<(List<Word>, Code)>,
+  asked: List<Word>,
+) {
+  examples = rows.map(((words, code)) => example(1, describe(words), code.digits))
+  var list = codes.CodeList.new()
+  for code in Code.all { list.add(code.digits, "") }
+  model = Model.new(examples, list, 1)
+  levels = levels_at([0, 0, 0])
+
+  known = asked.filter(word => rows.any(((words, _)) => words.has(word)))
+  plain = suggest(model, levels, words_of(describe(known)))
+  expect suggest(model, levels, words_of("{describe(known)} xk200")).steps == plain.steps
+
+  chapters = Set.of(rows.map(((_, code)) => Text(code.digits[..2])))
+  telling = if chapters.size == 1 {
+    Set.of(known).size
+  } else {
+    plain.steps.first()?.tipping_words.size else 0
+  }
+
+  found = suggest(model, levels, words_of("{describe(known)} shoes"))
+  if telling >= 2 {
+    expect found == Suggestion { ..plain, unknown_words: ["shoes"] }
+  } else {
+    expect found.steps.is_empty()
+  }
+}

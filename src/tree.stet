@@ -94,6 +94,10 @@ fn Tree.learn(edit self, example: Example) {
 
 pub fn Tree.example_count(self, prefix: Str) -> Int { @branches.get(prefix)?.examples else 0 }
 
+pub spec fn Tree.child_count(self, prefix: Str) -> Int {
+  @branches.get(prefix)?.children.size else 0
+}
+
 pub fn Tree.has_seen(self, prefix: Str, word: Str) -> Bool {
   @branches.get(prefix) is some(branch) and branch.word_counts.has(word)
 }
