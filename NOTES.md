@@ -15,6 +15,8 @@
 4. A description with no known words gets no suggestion.
 5. A branch with too few examples is never chosen.
 6. A suggestion only goes as deep as testing showed to be accurate enough.
+7. If my description has an unknown word that isn't a part number, I never get a suggestion whose
+   chapter rests on one word.
 
 ## Other rules
 - Descriptions are identical if they have the same words, whatever their case, order, punctuation
@@ -33,6 +35,8 @@
   known word that was never seen in that branch stops the suggestion.
 - A description with more unknown words than known ones gets no suggestion, only alternatives.
   Unknown words with a digit, such as part numbers, don't count.
+- That a chapter rests on one word is the reason given only if no other applies, apart from the two
+  about its threshold, which come last.
 - A confidence is in the whole prefix. There are up to 3 alternatives, each of 0.1% or more, and up
   to 3 tipping words for each step.
 - A threshold is above 50%, and is lowered only past tests that meet the accuracy on their own. If

@@ -51,7 +51,19 @@ read. It saves nothing and learns afresh on each run, so it's never behind the l
 a second for 100,000 different shipments, or 11 seconds and 1.3 GB for a million.
 
 The thresholds are chosen on the tests that the report scores, so with few tests its figures are
-hopeful. And it only knows goods like those in the history: a specialist still has the last word.
+hopeful.
+
+## Unknown words
+
+It only knows goods like those in the history, and can't tell whether an unknown word is a brand or
+the goods. So if a description has an unknown word with no digit in it, the step to the chapter needs
+two different tipping words, or two different known words if training has only one chapter. That's
+why "leather shoes" gets no suggestion. A part number such as XK200 doesn't set the rule off, and a
+test shipment that the rule stops isn't counted as tried.
+
+The rule has a limit both ways. A new brand beside a single telling word, as in "Acme handbag", gets
+only alternatives. And unfamiliar goods with two telling words, such as "men's wool coat", can still
+get a wrong code, so a specialist still has the last word.
 
 ## What's proved
 
@@ -60,6 +72,9 @@ hopeful. And it only knows goods like those in the history: a specialist still h
 - No description's words are in both training and testing, and every test example is dated later
   than every training example. A word counts as known only if a training example has it.
 - A description with no word from the training examples gets no suggestion and no alternatives.
+- If a description has a word with no digit that no training example has, any suggestion's chapter
+  rests on two different words of the description that training examples do have. Both are among
+  that step's tipping words, unless the model has only one chapter. Which words tip is only tested.
 - Each step of a suggestion meets its depth's threshold. Among the test outcomes that were recorded
   for that depth, at least 20 meet the threshold, and at least the required share of those is right.
 

@@ -21,6 +21,8 @@ fn reason(stop: Stop) -> Text {
     :nothing_tips => "no word sets the likeliest branch apart from the next"
     :stray_words(prefix, words) =>
       "only {dotted(prefix)} has been used here, and never with: {words.join(", ")}"
+    :only_one_word(prefix, word) =>
+      "only one word, {word}, points to {dotted(prefix)}, and an unknown word may name the goods"
     :no_threshold(digits) => "testing hasn't shown that {digits} digits can be trusted"
     :below_threshold(candidate, lowest) => {
       confidence = percent.exact(candidate.confidence)

@@ -38,6 +38,7 @@ pub type Stop =
   | too_few_examples(prefix: Text, count: Int)
   | nothing_tips
   | stray_words(prefix: Text, words: List<Text>)
+  | only_one_word(prefix: Text, word: Text)
   | no_threshold(digits: Int)
   | below_threshold(Candidate, Confidence)
 
@@ -59,6 +60,8 @@ pub fn Model.objection(self, prefix: Str) -> Stop? {
 
 // Returns the branches directly below `from`, likeliest first, including any that can't be offered.
 pub fn Model.candidates(self, from: Candidate, words: [Text]) -> List<Candidate> {
+  claim result.size == @tree.child_count(from.prefix)
+
   @tree.rank(from.prefix, words).map(child => {
     confidence = (F64(from.confidence) * child.probability).to_int(0, certain)
       else panic("a probability is from 0 to 1")
@@ -66,11 +69,42 @@ pub fn Model.candidates(self, from: Candidate, words: [Text]) -> List<Candidate>
   })
 }
 
-// To an importer of T-shirts, "cotton bed sheet" would otherwise read as just "cotton". Part
-// numbers are expected to be new, so unknown words with a digit don't count.
+// Part numbers are expected to be new, so an unknown word with a digit doesn't count.
+fn Model.may_name_new_goods(self, word: Str) -> Bool {
+  not @tree.knows(word) and not word.chars.any(c => c.is_digit())
+}
+
+// To an importer of T-shirts, "cotton bed sheet" would otherwise read as just "cotton".
 fn Model.is_mostly_unknown(self, words: [Text]) -> Bool {
-  unknown = words.count(word => not @tree.knows(word) and not word.chars.any(c => c.is_digit()))
-  unknown > words.count(word => @tree.knows(word))
+  words.count(word => @may_name_new_goods(word)) > words.count(word => @tree.knows(word))
+}
+
+// Returns the word that a step rests on, if there's just one. A step with no rival has no tipping
+// words, and rests on all the known ones.
+fn Model.lone_word(self, words: [Text], tipping_words: [Text]) -> Text? {
+  telling = if tipping_words.is_empty() {
+    words.filter(word => @tree.knows(word))
+  } else {
+    copy tipping_words
+  }
+
+  first = try telling.first()
+  if telling.all(word => word == first) { first } else { none }
+}
+
+// Says that a word tipped the step to a chapter. Any known word will do if it had no rival.
+spec fn Model.points_to(self, word: Text, chapter: Step) -> Bool {
+  (chapter.tipping_words.has(word) and @tree.has_seen(chapter.to.prefix, word))
+    or (@tree.child_count("") == 1 and @tree.knows(word))
+}
+
+// What every step to a chapter has to satisfy.
+pub spec fn Model.has_enough_words(self, chapter: Step, words: [Text]) -> Bool {
+  not words.any(word => @may_name_new_goods(word)) or any first in words {
+    any second in words {
+      first != second and @points_to(first, chapter) and @points_to(second, chapter)
+    }
+  }
 }
 
 // Only the leader is ever chosen. If it can't be, the runner-up doesn't take its place.
@@ -78,6 +112,9 @@ pub fn Model.decide(self, parent: Str, candidates: [Candidate], words: [Text]) -
   claim if result is :go(step) { @is_fit_to_offer(step.to.prefix) }
   claim if result is :go(step) { candidates.first() == step.to }
   claim if not words.any(word => @tree.knows(word)) { result is :stop(:no_known_words) }
+  claim if result is :go(step) and parent == "" and candidates.size == @tree.child_count("") {
+    @has_enough_words(step, words)
+  }
 
   if not words.any(word => @tree.knows(word)) { return :stop(:no_known_words) }
   if @is_mostly_unknown(words) { return :stop(:mostly_unknown_words) }
@@ -85,19 +122,24 @@ pub fn Model.decide(self, parent: Str, candidates: [Candidate], words: [Text]) -
   leader = candidates.first() else return :stop(:no_history)
   if @objection(leader.prefix) is some(reason) { return :stop(reason) }
 
-  // Being the commoner branch isn't enough. Something in the description has to point there.
+  var tipping_words = List<Text>()
   if candidates.get(1) is some(rival) {
+    // Being the commoner branch isn't enough. Something in the description has to point there.
     tipping_words = @tree.tipping_words(leader.prefix, rival.prefix, words)
     if tipping_words.is_empty() { return :stop(:nothing_tips) }
-    return :go(Step { to: leader, tipping_words })
-  }
-
-  // With no rival, the model is certain of anything. If the list has branches that the importer has
-  // never used, a word from elsewhere in the history may mean that these goods are the first.
-  if @list.child_count(parent) > 1 {
+  } else if @list.child_count(parent) > 1 {
+    // With no rival, the model is certain of anything. If the list has branches that the importer
+    // has never used, a word from elsewhere in the history may mean that these goods are the first.
     strays = words.filter(word => @tree.knows(word) and not @tree.has_seen(leader.prefix, word))
     if not strays.is_empty() { return :stop(:stray_words(leader.prefix, strays)) }
   }
 
-  :go(Step { to: leader, tipping_words: [] })
+  // To an importer of handbags, "leather shoes" would otherwise read as just "leather".
+  if parent.is_empty()
+      and words.any(word => @may_name_new_goods(word))
+      and @lone_word(words, tipping_words) is some(lone) {
+    return :stop(:only_one_word(leader.prefix, lone))
+  }
+
+  :go(Step { to: leader, tipping_words })
 }

@@ -1,4 +1,4 @@
-import ./helpers { small_model }
+import ./helpers { small_model, variants }
 import ./words { words_of }
 
 fn decision(parent: Str, description: Str) -> Decision {
@@ -47,5 +47,17 @@ test "a candidate's confidence is a share of its parent's" {
 
 test "one familiar word doesn't classify unfamiliar goods" {
   expect decision("", "cotton bed sheet") == :stop(:mostly_unknown_words)
-  expect goes("", each("acme tshirt", "tshirt zx81 qr7")) == ("61", ["tshirt"])
+  expect decision("", "acme tshirt") == :stop(:only_one_word("61", "tshirt"))
+  expect goes("", "tshirt zx81 qr7") == ("61", ["tshirt"])
+}
+
+test "a retired or a rare chapter is the reason, ahead of a lone word" {
+  training = variants(4, "leather handbag", "42") + variants(5, "wool sweater", "61")
+  model = Model.new(training, codes.read_list("code\n42\n64"), 5)
+  stops = ["leather shoes", "wool coat"].map(description => {
+    words = words_of(description)
+    model.decide("", model.candidates(root(), words), words)
+  })
+
+  expect stops == [:stop(:too_few_examples("42", 4)), :stop(:retired)]
 }

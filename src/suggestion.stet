@@ -33,9 +33,17 @@ pub fn suggest(model: Model, levels: [Level], words: [Text]) -> Suggestion {
     result.steps.is_empty() and result.alternatives.is_empty()
   }
 
+  claim if result.steps.first() is some(chapter) { model.has_enough_words(chapter, words) }
+
   unknown_words = words.filter(word => not model.tree.knows(word))
   var steps = List<Step>(), others = List<Candidate>(), reached = root()
   loop {
+    invariant if steps.first() is some(chapter) {
+      model.has_enough_words(chapter, words)
+    } else {
+      reached.prefix == ""
+    }
+
     candidates = model.candidates(reached, words)
     decision = match model.decide(reached.prefix, candidates, words) {
       :go(step) if doubt(levels, steps.size, step.to) is some(reason) => Decision.stop(reason)

@@ -46,8 +46,8 @@ pub spec fn Tree.is_backed_by(self, examples: [Example]) -> Bool {
   (every prefix: Text {
     @example_count(prefix) <= examples.count(example => example.code.starts_with(prefix))
   })
-    and every word: Text {
-      not @knows(word) or any example in examples { example.words.has(word) }
+    and every prefix: Text, word: Text {
+      not @has_seen(prefix, word) or any example in examples { example.words.has(word) }
     }
 }
 
@@ -70,8 +70,8 @@ fn Tree.learn(edit self, example: Example) {
       <= (old self).example_count(prefix) + Int(example.code.starts_with(prefix))
   }
 
-  claim every word: Text {
-    not @knows(word) or (old self).knows(word) or example.words.has(word)
+  claim every prefix: Text, word: Text {
+    not @has_seen(prefix, word) or (old self).has_seen(prefix, word) or example.words.has(word)
   }
 
   @branches[""].learn(example.words)
@@ -83,8 +83,8 @@ fn Tree.learn(edit self, example: Example) {
           + Int(example.code.starts_with(other) and other.size <= at * codes.level_digits)
     }
 
-    invariant every word: Text {
-      not @knows(word) or (old self).knows(word) or example.words.has(word)
+    invariant every other: Text, word: Text {
+      not @has_seen(other, word) or (old self).has_seen(other, word) or example.words.has(word)
     }
 
     if not @branches.has(prefix) { @branches[codes.parent(prefix)].children.push(prefix) }
@@ -135,6 +135,8 @@ pub fn Tree.rank(self, parent: Str, words: [Text]) -> List<Ranked> {
 
 // Returns the words that clearly favor `leader` over its sibling `rival`, strongest first.
 pub fn Tree.tipping_words(self, leader: Str, rival: Str, words: [Text]) -> List<Text> {
+  claim every word in result { words.has(word) and @has_seen(leader, word) }
+
   var tipping = List<(F64, Text)>()
   for word in words {
     if not @has_seen(leader, word) { continue }
