@@ -17,6 +17,7 @@
 6. A suggestion only goes as deep as testing showed to be accurate enough.
 7. If my description has an unknown word that isn't a part number, I never get a suggestion whose
    chapter rests on one word.
+8. Thresholds are set on the same decisions that my suggestions are made by.
 
 ## Other rules
 - Descriptions are identical if they have the same words, whatever their case, order, punctuation

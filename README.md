@@ -83,5 +83,6 @@ get a wrong code, so a specialist still has the last word.
 - Reading the files, splitting a description into words, and printing.
 - The probabilities and the choice of threshold, which are compared with plain versions.
 - The tipping words, the order of the alternatives, and recording each test as right or wrong.
+- That thresholds are set on the same decisions that suggestions are made by. One function makes both.
 - That it suggests anything at all, and is accurate on new shipments. test/large.py scores it on a
   generated history of 100,000. It hasn't been tried on a real importer's data.

@@ -1,4 +1,5 @@
 import ./helpers { small_model, variants }
+import ./suggestion { suggest }
 
 // Returns each level's digits, its tests, how many were right, and whether it has a threshold.
 fn summary(testing: [Example]) -> List<(Int, Int, Int, Bool)> {
@@ -37,3 +38,34 @@ test "a short approved code says nothing about deeper levels" {
 }
 
 expect summary([]).is_empty() and summary(later(30, "live horse", "0101")).is_empty()
+
+// The model has never seen the last two.
+type Word = cotton | tshirt | sweater | steel | bolt | acme | shoes
+
+table Code | digits: Str {
+  tshirts  | "61091000"
+  sweaters | "61102000"
+  bolts    | "73181500"
+}
+
+test "a depth is tested on just the steps that suggestions would take to it" (
+  rows: List<(List<Word>, Code)>,
+) {
+  // These give every depth a threshold, unless many of the drawn rows go wrong.
+  var testing = later(40, "steel bolt", "73181500")
+  for (words, code) in rows {
+    testing += later(1, words.map(word => word.name).join(" "), code.digits)
+  }
+
+  model = small_model()
+  levels = calibrate(model, testing, 90)
+  expect not levels.is_empty()
+  for depth, level in levels {
+    open_at_depth = levels[..depth] + [Level { ..level, threshold: 0 }]
+    expect level.outcomes == testing.filter_map(example => {
+      found = suggest(model, open_at_depth, example.words)
+      reached = try found.steps.get(depth)?.to
+      Outcome { confidence: reached.confidence, is_right: example.code.starts_with(reached.prefix) }
+    })
+  }
+}
