@@ -1,12 +1,10 @@
 # Notes
 
 ## Open questions
-- **Should the test shipments be learned once the thresholds are set?** The spec says that no
-  description is in both training and testing, so they aren't: the model that suggests is exactly
-  the one that was tested. The price is that the newest products teach it nothing until newer ones
-  take their place.
-- **How sure is "trustworthy", and how few is "too few"?** The spec gives no numbers. The defaults
-  are 95% right in testing and 5 examples, and both are options.
+- **Is "XK-200" a part number?** The rule is that a part number is a word with a digit in it. But a
+  hyphen or a space leaves the unknown word "xk", so "sweater XK-200" gets only alternatives, while
+  "sweater XK200" gets a suggestion. Joining the two would change the words that are learned, and so
+  the probabilities, and would let "leather shoes-42" through.
 
 ## Rules that must always hold
 1. I'm never offered a code, or an alternative, that doesn't begin a code in my current list.
@@ -26,6 +24,7 @@
 - An example is a description with its code. It counts once however often it's shipped, and has the
   date of its first shipment. A row with no words is left out.
 - If a description is approved with a new code in the test period, it's tested and not trained on.
+- Test shipments are never learned, so the model that suggests is exactly the one that was tested.
 - A day is never divided between training and testing. A history with nothing on one side is refused.
 - A code is pairs of digits, with any dots or spaces. A bad code or date refuses the whole file.
 - Other columns and blank rows are ignored. Semicolons, tabs or bars may separate the cells.
@@ -35,7 +34,7 @@
 - If only one branch was ever used, it's taken without such a word. But if the list has others, a
   known word that was never seen in that branch stops the suggestion.
 - A description with more unknown words than known ones gets no suggestion, only alternatives.
-  Unknown words with a digit, such as part numbers, don't count.
+  Unknown words with a digit from 0 to 9, such as part numbers, don't count.
 - That a chapter rests on one word is the reason given only if no other applies, apart from the two
   about its threshold, which come last.
 - A confidence is in the whole prefix. There are up to 3 alternatives, each of 0.1% or more, and up
