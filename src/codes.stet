@@ -19,8 +19,14 @@ pub fn read_code(row: sheet.Row) -> Text {
   digits
 }
 
+// Says that a prefix is the code itself or a branch above it. "" is the root.
+pub spec fn is_under(code: Str, prefix: Str) -> Bool {
+  code.starts_with(prefix) and prefix.size % 2 == 0
+}
+
 // Returns the branches that lead to a code, from its chapter down to the code itself.
 pub fn prefixes(code: Str) -> List<Text> {
+  claim result.size == code.size / level_digits
   claim every prefix in result { code.starts_with(prefix) }
   claim every depth, prefix in result { prefix.size == (depth + 1) * level_digits }
 

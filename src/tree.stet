@@ -3,7 +3,7 @@
 // The tree has every code that was approved, even a rare or a retired one. Those can't be
 // suggested, but they have to compete, or their goods would be pushed into whichever sibling is
 // left.
-import ./codes
+import ./codes { is_under }
 import ./history { Example }
 
 // Each branch is credited with this fraction of a sighting of a word, at the rate that its parent
@@ -20,14 +20,20 @@ type Branch {
   children: List<Text> = [],
 }
 
+spec fn Branch.sightings(self, word: Str) -> Int { @word_counts.get(word) else 0 }
+
 fn Branch.learn(edit self, words: [Text]) {
-  claim @examples == old @examples + 1
+  claim @examples == old @examples + 1 and @children == old @children
   claim every word: Text {
     @word_counts.has(word) == ((old @word_counts).has(word) or words.has(word))
   }
 
+  claim every word: Text {
+    @sightings(word) == (old self).sightings(word) + words.count_of(word)
+  }
+
   @examples += 1
-  for word in words { @word_counts.increment(word) }
+  for word in words { @word_counts.get_or_insert(word, 0) += 1 }
 }
 
 // Returns the share of this branch's examples that have the word, or none if none has.
@@ -41,14 +47,26 @@ fn Branch.likelihood(self, word: Str, parent_rate: F64) -> F64 {
 // The branches are keyed by their prefixes, and the root's is "".
 pub type Tree { branches: Map<Text, Branch> }
 
-// Says that the tree has no example, and no word, that isn't among these.
+// Says that each branch has learned just the examples that are under it, and just their words.
 pub spec fn Tree.is_backed_by(self, examples: [Example]) -> Bool {
   (every prefix: Text {
-    @example_count(prefix) <= examples.count(example => example.code.starts_with(prefix))
+    @example_count(prefix) == examples.count(example => is_under(example.code, prefix))
   })
+    and (every prefix: Text, word: Text {
+      @has_seen(prefix, word)
+        == any example in examples { is_under(example.code, prefix) and example.words.has(word) }
+    })
     and every prefix: Text, word: Text {
-      not @has_seen(prefix, word) or any example in examples { example.words.has(word) }
+      @sightings(prefix, word) == examples.sum(example => sightings_in(example, prefix, word))
     }
+}
+
+spec fn sightings_in(example: Example, prefix: Str, word: Text) -> Int {
+  if is_under(example.code, prefix) { example.words.count_of(word) } else { 0 }
+}
+
+spec fn Tree.sightings(self, prefix: Str, word: Str) -> Int {
+  if @branches.get(prefix) is some(branch) { branch.sightings(word) } else { 0 }
 }
 
 pub fn train(examples: [Example]) -> Tree {
@@ -64,27 +82,35 @@ pub fn train(examples: [Example]) -> Tree {
   tree
 }
 
-fn Tree.learn(edit self, example: Example) {
-  claim every prefix: Text {
-    @example_count(prefix)
-      <= (old self).example_count(prefix) + Int(example.code.starts_with(prefix))
-  }
+// Says that all that has changed is that the example's branches of up to `digits` have learned it.
+spec fn Tree.has_added(self, before: Tree, example: Example, digits: Int) -> Bool {
+  (every prefix: Text {
+    is_done = is_under(example.code, prefix) and prefix.size <= digits
+    @example_count(prefix) == before.example_count(prefix) + Int(is_done)
+  })
+    and (every prefix: Text, word: Text {
+      is_done = is_under(example.code, prefix) and prefix.size <= digits
+      @has_seen(prefix, word)
+        == (before.has_seen(prefix, word) or (is_done and example.words.has(word)))
+    })
+    and (every prefix: Text, word: Text {
+      @sightings(prefix, word)
+        == before.sightings(prefix, word)
+          + if prefix.size <= digits { sightings_in(example, prefix, word) } else { 0 }
+    })
+}
 
-  claim every prefix: Text, word: Text {
-    not @has_seen(prefix, word) or (old self).has_seen(prefix, word) or example.words.has(word)
-  }
+fn Tree.learn(edit self, example: Example) {
+  claim @has_added(old self, example, example.code.size)
 
   @branches[""].learn(example.words)
   prefixes = codes.prefixes(example.code)
   for at, prefix in prefixes {
-    invariant every other: Text {
-      @example_count(other)
-        <= (old self).example_count(other)
-          + Int(example.code.starts_with(other) and other.size <= at * codes.level_digits)
-    }
+    invariant @has_added(old self, example, at * codes.level_digits)
 
-    invariant every other: Text, word: Text {
-      not @has_seen(other, word) or (old self).has_seen(other, word) or example.words.has(word)
+    prove every other: Text {
+      (is_under(example.code, other) and other.size <= (at + 1) * 2)
+        == (other == prefix or (is_under(example.code, other) and other.size <= at * 2))
     }
 
     if not @branches.has(prefix) { @branches[codes.parent(prefix)].children.push(prefix) }
