@@ -24,6 +24,7 @@ pub type Advisor {
   pub readonly levels: List<Level>,
 }
   claim @model.tree.is_backed_by(@examples.training)
+  claim every depth, level in @levels { level.digits == 2 * (depth + 1) }
 
 pub fn learn(examples: [Example], take list: CodeList, policy: Policy) -> Advisor {
   claim if succeeds {
@@ -67,8 +68,12 @@ spec fn Advisor.points_to(self, word: Text, chapter: Step) -> Bool {
 pub fn Advisor.suggest(self, description: Str) -> Suggestion {
   claim every step in result.steps { @may_offer(step.to.prefix) }
   claim every other in result.alternatives { @may_offer(other.prefix) }
+  claim suggestion.is_chain(result.steps)
+
+  // Each step meets the threshold that was set for its number of digits.
   claim every depth, step in result.steps {
     depth < @levels.size
+      and @levels[depth].digits == step.to.prefix.size
       and @levels[depth].threshold is some(lowest)
       and step.to.confidence >= lowest
   }

@@ -39,6 +39,7 @@ fn Trial.outcome(self) -> Outcome {
 // as it will be used, so they end at the first that has no threshold.
 pub fn calibrate(model: Model, testing: [Example], accuracy: Accuracy) -> List<Level> {
   claim every level in result { level.is_sound(accuracy) }
+  claim every depth, level in result { level.digits == 2 * (depth + 1) }
 
   var levels = List<Level>(), trials = testing.map(example => Trial { example, reached: root() })
   loop {

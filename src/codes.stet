@@ -24,6 +24,11 @@ pub spec fn is_under(code: Str, prefix: Str) -> Bool {
   code.starts_with(prefix) and prefix.size % 2 == 0
 }
 
+// Says that a branch is its parent with two more digits.
+pub spec fn is_child(branch: Str, above: Str) -> Bool {
+  is_under(branch, above) and branch.size == above.size + 2
+}
+
 // Returns the branches that lead to a code, from its chapter down to the code itself.
 pub fn prefixes(code: Str) -> List<Text> {
   claim result.size == code.size / level_digits
@@ -35,7 +40,13 @@ pub fn prefixes(code: Str) -> List<Text> {
   found
 }
 
-pub fn parent(prefix: Str) -> Str { prefix[..prefix.size - level_digits] }
+pub fn parent(prefix: Str) -> Str {
+  claim if prefix.size % 2 == 0 {
+    every above: Text { is_child(prefix, above) == (above == result) }
+  }
+
+  prefix[..prefix.size - level_digits]
+}
 
 // Writes a code as a tariff does, as in 6109.10.00.
 pub fn dotted(code: Str) -> Text {

@@ -61,6 +61,12 @@ pub fn Model.objection(self, prefix: Str) -> Stop? {
 // Returns the branches directly below `from`, likeliest first, including any that can't be offered.
 pub fn Model.candidates(self, from: Candidate, words: [Text]) -> List<Candidate> {
   claim result.size == @tree.child_count(from.prefix)
+  claim every candidate in result { @tree.has_child(from.prefix, candidate.prefix) }
+  claim every prefix: Text {
+    if @tree.has_child(from.prefix, prefix) {
+      any candidate in result { candidate.prefix == prefix }
+    }
+  }
 
   @tree.rank(from.prefix, words).map(child => {
     confidence = (F64(from.confidence) * child.probability).to_int(0, certain)

@@ -22,7 +22,16 @@ fn doubt(levels: [Level], depth: Size, candidate: Candidate) -> Stop? {
   if candidate.confidence < lowest { :below_threshold(candidate, lowest) } else { none }
 }
 
+// Says that the steps begin with a chapter, and that each adds two digits to the one before.
+pub spec fn is_chain(steps: [Step]) -> Bool {
+  every depth, step in steps {
+    step.to.prefix.size == 2 * (depth + 1)
+      and (depth == 0 or step.to.prefix.starts_with(steps[depth - 1].to.prefix))
+  }
+}
+
 pub fn suggest(model: Model, levels: [Level], words: [Text]) -> Suggestion {
+  claim is_chain(result.steps)
   claim every step in result.steps { model.is_fit_to_offer(step.to.prefix) }
   claim every other in result.alternatives { model.is_fit_to_offer(other.prefix) }
   claim every depth, step in result.steps {
@@ -38,6 +47,7 @@ pub fn suggest(model: Model, levels: [Level], words: [Text]) -> Suggestion {
   unknown_words = words.filter(word => not model.tree.knows(word))
   var steps = List<Step>(), others = List<Candidate>(), reached = root()
   loop {
+    invariant is_chain(steps) and reached == (steps.last()?.to else root())
     invariant if steps.first() is some(chapter) {
       model.has_enough_words(chapter, words)
     } else {

@@ -3,7 +3,7 @@
 // The tree has every code that was approved, even a rare or a retired one. Those can't be
 // suggested, but they have to compete, or their goods would be pushed into whichever sibling is
 // left.
-import ./codes { is_under }
+import ./codes { is_child, is_under }
 import ./history { Example }
 
 // Each branch is credited with this fraction of a sighting of a word, at the rate that its parent
@@ -46,6 +46,13 @@ fn Branch.likelihood(self, word: Str, parent_rate: F64) -> F64 {
 
 // The branches are keyed by their prefixes, and the root's is "".
 pub type Tree { branches: Map<Text, Branch> }
+  // Each branch that has an example competes at its parent's fork, just once, and nowhere else.
+  claim every parent: Text, child: Text {
+    @children(parent).count_of(child) == Int(is_child(child, parent) and @branches.has(child))
+  }
+  claim every prefix: Text {
+    prefix == "" or @branches.has(prefix) == (@example_count(prefix) > 0)
+  }
 
 // Says that each branch has learned just the examples that are under it, and just their words.
 pub spec fn Tree.is_backed_by(self, examples: [Example]) -> Bool {
@@ -120,8 +127,13 @@ fn Tree.learn(edit self, example: Example) {
 
 pub fn Tree.example_count(self, prefix: Str) -> Int { @branches.get(prefix)?.examples else 0 }
 
-pub spec fn Tree.child_count(self, prefix: Str) -> Int {
-  @branches.get(prefix)?.children.size else 0
+spec fn Tree.children(self, prefix: Str) -> [Text] { @branches.get(prefix)?.children else [] }
+
+pub spec fn Tree.child_count(self, prefix: Str) -> Int { @children(prefix).size }
+
+// Says that a branch is directly below `parent`, and has been used.
+pub spec fn Tree.has_child(self, parent: Str, child: Str) -> Bool {
+  is_child(child, parent) and @example_count(child) > 0
 }
 
 pub fn Tree.has_seen(self, prefix: Str, word: Str) -> Bool {
@@ -135,6 +147,14 @@ pub data Ranked { prefix: Text, probability: F64 }
 // Returns the branches directly below `parent`, likeliest first, given that the goods are in it.
 // A word that's missing from a description counts for nothing, since it may just be unsaid.
 pub fn Tree.rank(self, parent: Str, words: [Text]) -> List<Ranked> {
+  claim result.size == @child_count(parent)
+  claim every child in result { @has_child(parent, child.prefix) }
+  claim every prefix: Text {
+    if @has_child(parent, prefix) {
+      any child in result { child.prefix == prefix }
+    }
+  }
+
   fork = @branches[parent]
   rates = words.map(word => fork.rate(word))
   scores = fork.children.map(prefix => {
