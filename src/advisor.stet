@@ -1,6 +1,6 @@
 // Joins the parts: splits the history, trains on one side and sets the thresholds on the other.
 import time { Date }
-import ./calibration { Level }
+import ./calibration { Level, destination }
 import ./codes { CodeList }
 import ./history { Example }
 import ./model { MinExamples, Model, Step }
@@ -69,6 +69,11 @@ pub fn Advisor.suggest(self, description: Str) -> Suggestion {
   claim every step in result.steps { @may_offer(step.to.prefix) }
   claim every other in result.alternatives { @may_offer(other.prefix) }
   claim suggestion.is_chain(result.steps)
+
+  // It takes every step that the model decides on and the thresholds allow, and no other.
+  claim every depth in 0..@levels.size {
+    result.steps.get(depth)?.to == destination(@model, @levels[..depth + 1], words_of(description))
+  }
 
   // Each step meets the threshold that was set for its number of digits.
   claim every depth, step in result.steps {

@@ -60,3 +60,16 @@ pub spec fn Level.is_sound(self, accuracy: Accuracy) -> Bool {
     true
   }
 }
+
+pub spec fn Level.trusts(self, candidate: Candidate) -> Bool {
+  @threshold is some(lowest) and candidate.confidence >= lowest
+}
+
+// Returns where some words lead after a step at each of these levels. It's none if the model stops
+// on the way, or a step falls short of its threshold.
+pub spec fn destination(model: Model, levels: [Level], words: [Text]) -> Candidate? {
+  deepest = levels.last() else return root()
+  from = try destination(model, levels[..levels.size - 1], words)
+  step = try model.step_from(from, words)
+  if deepest.trusts(step.to) { step.to } else { none }
+}

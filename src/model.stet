@@ -149,3 +149,10 @@ pub fn Model.decide(self, parent: Str, candidates: [Candidate], words: [Text]) -
 
   :go(Step { to: leader, tipping_words })
 }
+
+// Returns the step that the model takes from a branch, before any threshold is applied. Only claims
+// use it, to say that testing and suggesting each take these steps and no others.
+pub fn Model.step_from(self, from: Candidate, words: [Text]) -> Step? {
+  :go(step) = @decide(from.prefix, @candidates(from, words), words) else return none
+  step
+}

@@ -1,5 +1,5 @@
 // Follows a description down the tree for as long as each step can be trusted.
-import ./calibration { Level }
+import ./calibration { Level, destination }
 import ./model { Candidate, Decision, Model, Step, Stop, root }
 
 const max_alternatives = 3
@@ -32,6 +32,10 @@ pub spec fn is_chain(steps: [Step]) -> Bool {
 
 pub fn suggest(model: Model, levels: [Level], words: [Text]) -> Suggestion {
   claim is_chain(result.steps)
+  claim every depth in 0..levels.size {
+    result.steps.get(depth)?.to == destination(model, levels[..depth + 1], words)
+  }
+
   claim every step in result.steps { model.is_fit_to_offer(step.to.prefix) }
   claim every other in result.alternatives { model.is_fit_to_offer(other.prefix) }
   claim every depth, step in result.steps {
@@ -48,6 +52,12 @@ pub fn suggest(model: Model, levels: [Level], words: [Text]) -> Suggestion {
   var steps = List<Step>(), others = List<Candidate>(), reached = root()
   loop {
     invariant is_chain(steps) and reached == (steps.last()?.to else root())
+    invariant steps.size <= levels.size
+      and destination(model, levels[..steps.size], words) == reached
+    invariant every depth, step in steps {
+      destination(model, levels[..depth + 1], words) == step.to
+    }
+
     invariant if steps.first() is some(chapter) {
       model.has_enough_words(chapter, words)
     } else {
@@ -67,6 +77,16 @@ pub fn suggest(model: Model, levels: [Level], words: [Text]) -> Suggestion {
         steps.push(step)
       }
       :stop(stop) => {
+        prove if steps.size < levels.size {
+          destination(model, levels[..steps.size + 1], words) is none
+        }
+
+        prove every depth in steps.size..levels.size {
+          destination(model, levels[..depth + 1], words) is none
+        } by {
+          a_stop_is_final(model, levels, words, steps.size + 1, depth + 1)
+        }
+
         // With no known words, the candidates only show what is shipped most.
         if stop is not :no_known_words { others.extend(candidates) }
         return Suggestion { steps, stop, alternatives: leading(model, others), unknown_words }
@@ -83,4 +103,13 @@ fn leading(model: Model, candidates: [Candidate]) -> List<Candidate> {
   offered.sort_by(candidate => -candidate.confidence)
   offered.truncate(max_alternatives)
   offered
+}
+
+proof fn a_stop_is_final(model: Model, levels: [Level], words: [Text], stopped: Int, deeper: Int) {
+  require 0 <= stopped <= deeper <= levels.size
+  require destination(model, levels[..stopped], words) is none
+
+  claim destination(model, levels[..deeper], words) is none
+
+  if deeper > stopped { a_stop_is_final(model, levels, words, stopped, deeper - 1) }
 }
