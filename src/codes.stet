@@ -65,11 +65,22 @@ pub type CodeList {
   branches: Set<Text> = Set(),
   child_counts: Map<Text, Int> = Map(),
 }
-  claim every branch in @branches { @has_code_under(branch) }
+  claim every prefix: Text { @branches.has(prefix) == @has_branch(prefix) }
+  claim every above: Text {
+    (@child_counts.get(above) else 0) == @branches.count(branch => is_child(branch, above))
+  }
 
-// What it means for a prefix to be current. `is_current` is the quick way to find out.
 pub spec fn CodeList.has_code_under(self, prefix: Str) -> Bool {
   any code, _ in @titles { code.starts_with(prefix) }
+}
+
+// What it means for a prefix to be current. `is_current` is the quick way to find out.
+pub spec fn CodeList.has_branch(self, prefix: Str) -> Bool {
+  prefix.size > 0 and prefix.size % 2 == 0 and @has_code_under(prefix)
+}
+
+pub spec fn CodeList.has_child(self, above: Str, child: Str) -> Bool {
+  is_child(child, above) and @has_branch(child)
 }
 
 pub fn CodeList.new() -> CodeList { CodeList {} }
@@ -81,19 +92,39 @@ pub fn CodeList.add(edit self, code: Str, title: Str) {
   }
 
   _ = @titles.get_or_insert(code, title)
-  for prefix in prefixes(code) {
+  spec before = @branches
+  for at, prefix in prefixes(code) {
+    invariant every other: Text {
+      @branches.has(other)
+        == (before.has(other) or (is_under(code, other) and 0 < other.size <= at * 2))
+    }
+
+    invariant every above: Text {
+      (@child_counts.get(above) else 0) == @branches.count(branch => is_child(branch, above))
+    }
+
     if @branches.add(prefix) { @child_counts.increment(parent(prefix)) }
   }
 }
 
 pub fn CodeList.is_current(self, prefix: Str) -> Bool {
-  claim if result { @has_code_under(prefix) }
+  claim result == @has_branch(prefix)
 
   @branches.has(prefix)
 }
 
 // Returns how many current branches are directly below a prefix. "" is the root.
-pub fn CodeList.child_count(self, prefix: Str) -> Int { @child_counts.get(prefix) else 0 }
+pub fn CodeList.child_count(self, prefix: Str) -> Int {
+  claim result >= 0
+  claim (result > 0) == any child: Text { @has_child(prefix, child) }
+  claim every child: Text {
+    if @has_child(prefix, child) {
+      (result > 1) == any other: Text { other != child and @has_child(prefix, other) }
+    }
+  }
+
+  @child_counts.get(prefix) else 0
+}
 
 pub fn CodeList.title(self, prefix: Str) -> Str { @titles.get(prefix) else "" }
 

@@ -51,7 +51,7 @@ pub spec fn Model.is_fit_to_offer(self, prefix: Str) -> Bool {
 
 // Returns the reason that a branch can't be offered, whatever the description says.
 pub fn Model.objection(self, prefix: Str) -> Stop? {
-  claim if result is none { @is_fit_to_offer(prefix) }
+  claim (result is none) == (@list.has_branch(prefix) and @is_fit_to_offer(prefix))
 
   if not @list.is_current(prefix) { return :retired }
   count = @tree.example_count(prefix)
@@ -77,6 +77,8 @@ pub fn Model.candidates(self, from: Candidate, words: [Text]) -> List<Candidate>
 
 // Part numbers are expected to be new, so an unknown word with a digit doesn't count.
 fn Model.may_name_new_goods(self, word: Str) -> Bool {
+  claim result == (not @tree.knows(word) and every c in word.chars { c is not '0'..='9' })
+
   not @tree.knows(word) and not word.chars.any(c => c.is_digit())
 }
 
@@ -113,6 +115,40 @@ pub spec fn Model.has_enough_words(self, chapter: Step, words: [Text]) -> Bool {
   }
 }
 
+// Says that a word speaks for the leader. With no rival, any known word does.
+spec fn Model.favors(self, parent: Str, leader: Str, rival: Candidate?, word: Text) -> Bool {
+  if rival is some(other) {
+    @tree.tips(parent, leader, other.prefix, word)
+  } else {
+    @tree.knows(word)
+  }
+}
+
+// All that a step to the leader needs, apart from a threshold.
+spec fn Model.supports(self, parent: Str, leader: Str, rival: Candidate?, words: [Text]) -> Bool {
+  known = words.count(word => @tree.knows(word))
+  unknown = words.count(word => @may_name_new_goods(word))
+  has_one_word = any word in words { @favors(parent, leader, rival, word) }
+  has_two_words = any first in words {
+    any second in words {
+      first != second
+        and @favors(parent, leader, rival, first)
+        and @favors(parent, leader, rival, second)
+    }
+  }
+
+  may_be_unused_branch = rival is none
+    and (any other: Text { other != leader and @list.has_child(parent, other) })
+    and any word in words { @tree.knows(word) and not @tree.has_seen(leader, word) }
+
+  @is_fit_to_offer(leader)
+    and has_one_word
+    and known > 0
+    and unknown <= known
+    and not may_be_unused_branch
+    and (parent != "" or unknown == 0 or has_two_words)
+}
+
 // Only the leader is ever chosen. If it can't be, the runner-up doesn't take its place.
 pub fn Model.decide(self, parent: Str, candidates: [Candidate], words: [Text]) -> Decision {
   claim if result is :go(step) { @is_fit_to_offer(step.to.prefix) }
@@ -120,6 +156,11 @@ pub fn Model.decide(self, parent: Str, candidates: [Candidate], words: [Text]) -
   claim if not words.any(word => @tree.knows(word)) { result is :stop(:no_known_words) }
   claim if result is :go(step) and parent == "" and candidates.size == @tree.child_count("") {
     @has_enough_words(step, words)
+  }
+
+  // Nothing else stops a step.
+  claim if candidates.first() is some(leader) and codes.is_child(leader.prefix, parent) {
+    (result is :go(_)) == @supports(parent, leader.prefix, candidates.get(1), words)
   }
 
   if not words.any(word => @tree.knows(word)) { return :stop(:no_known_words) }
@@ -131,13 +172,27 @@ pub fn Model.decide(self, parent: Str, candidates: [Candidate], words: [Text]) -
   var tipping_words = List<Text>()
   if candidates.get(1) is some(rival) {
     // Being the commoner branch isn't enough. Something in the description has to point there.
-    tipping_words = @tree.tipping_words(leader.prefix, rival.prefix, words)
+    tipping_words = @tree.tipping_words(parent, leader.prefix, rival.prefix, words)
     if tipping_words.is_empty() { return :stop(:nothing_tips) }
   } else if @list.child_count(parent) > 1 {
     // With no rival, the model is certain of anything. If the list has branches that the importer
     // has never used, a word from elsewhere in the history may mean that these goods are the first.
     strays = words.filter(word => @tree.knows(word) and not @tree.has_seen(leader.prefix, word))
     if not strays.is_empty() { return :stop(:stray_words(leader.prefix, strays)) }
+  }
+
+  proof {
+    prove every word in tipping_words {
+      words.has(word) and @favors(parent, leader.prefix, candidates.get(1), word)
+    }
+
+    prove every word in words {
+      @favors(parent, leader.prefix, candidates.get(1), word)
+        == if tipping_words.is_empty() { @tree.knows(word) } else { tipping_words.has(word) }
+    }
+
+    prove if tipping_words.first() is some(word) { words.has(word) }
+    prove any word in words { @favors(parent, leader.prefix, candidates.get(1), word) }
   }
 
   // To an importer of handbags, "leather shoes" would otherwise read as just "leather".
@@ -147,6 +202,8 @@ pub fn Model.decide(self, parent: Str, candidates: [Candidate], words: [Text]) -
     return :stop(:only_one_word(leader.prefix, lone))
   }
 
+  prove words.any(word => @may_name_new_goods(word))
+    == (words.count(word => @may_name_new_goods(word)) > 0)
   :go(Step { to: leader, tipping_words })
 }
 

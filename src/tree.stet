@@ -179,15 +179,38 @@ pub fn Tree.rank(self, parent: Str, words: [Text]) -> List<Ranked> {
   ranked.sorted_by(child => (-child.probability, child.prefix[..]))
 }
 
+// The smoothed chance that a description under `child` has the word, from the counts alone.
+spec fn Tree.chance(self, parent: Str, child: Str, word: Str) -> F64 {
+  parent_rate = F64(@sightings(parent, word)) / F64(@example_count(parent))
+  (F64(@sightings(child, word)) + 0.2) / (F64(@example_count(child)) + 0.2 / parent_rate)
+}
+
+// Says that a word was seen under `leader`, and makes it twice as likely as `rival`.
+pub spec fn Tree.tips(self, parent: Str, leader: Str, rival: Str, word: Str) -> Bool {
+  opaque
+
+  @has_seen(leader, word) and @chance(parent, leader, word) / @chance(parent, rival, word) >= 2.0
+}
+
 // Returns the words that clearly favor `leader` over its sibling `rival`, strongest first.
-pub fn Tree.tipping_words(self, leader: Str, rival: Str, words: [Text]) -> List<Text> {
+pub fn Tree.tipping_words(self, parent: Str, leader: Str, rival: Str, words: [Text]) -> List<Text> {
   claim every word in result { words.has(word) and @has_seen(leader, word) }
+  claim every word in words { result.has(word) == @tips(parent, leader, rival, word) }
 
   var tipping = List<(F64, Text)>()
-  for word in words {
+  for at, word in words {
+    invariant every found in tipping {
+      words.has(found.1) and @tips(parent, leader, rival, found.1)
+    }
+
+    invariant every done in words[..at] {
+      if @tips(parent, leader, rival, done) {
+        any found in tipping { found.1 == done }
+      }
+    }
+
     if not @has_seen(leader, word) { continue }
-    rate =
-      @branches[codes.parent(leader)].rate(word) else panic("a parent has its children's words")
+    rate = @branches[parent].rate(word) else panic("a parent has its children's words")
     ratio = @branches[leader].likelihood(word, rate) / @branches[rival].likelihood(word, rate)
     if ratio >= tipping_ratio { tipping.push((ratio, word)) }
   }

@@ -24,10 +24,10 @@ test "a shared word, or one from another branch, leaves the odds as the history 
 }
 
 test "only words that set the leader apart tip a decision" {
-  expect shirts().tipping_words("610910", "610990", words_of("blue cotton shirt bolt"))
+  expect shirts().tipping_words("6109", "610910", "610990", words_of("blue cotton shirt bolt"))
     == ["cotton"]
-  expect shirts().tipping_words("73", "61", words_of("steel bolt shirt")) == ["bolt", "steel"]
-  expect shirts().tipping_words("610910", "610990", ["shirt"]).is_empty()
+  expect shirts().tipping_words("", "73", "61", words_of("steel bolt shirt")) == ["bolt", "steel"]
+  expect shirts().tipping_words("6109", "610910", "610990", ["shirt"]).is_empty()
 }
 
 test "a leaf, and the root of an empty tree, have nothing to rank" {
