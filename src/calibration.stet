@@ -53,11 +53,14 @@ pub fn calibrate(model: Model, testing: [Example], accuracy: Accuracy) -> List<L
   }
 }
 
+// Says that the outcomes bear out the threshold, or else that they bear out none above even odds.
 pub spec fn Level.is_sound(self, accuracy: Accuracy) -> Bool {
   if @threshold is some(lowest) {
     lowest > threshold.certain / 2 and threshold.is_borne_out(lowest, @outcomes, accuracy)
   } else {
-    true
+    every other in threshold.certain / 2 + 1..=threshold.certain {
+      not threshold.is_borne_out(other, @outcomes, accuracy)
+    }
   }
 }
 

@@ -13,6 +13,7 @@ pub data Outcome { confidence: Confidence, is_right: Bool }
 // A short run of luck shows little, so it takes 20 tests, or enough to have room for one miss.
 pub fn tests_needed(accuracy: Accuracy) -> Int {
   claim result >= 20 and result * (100 - accuracy) >= 100
+  claim result == 20 or (result - 1) * (100 - accuracy) < 100
 
   max(20, 100.ceil_div(100 - accuracy))
 }
@@ -34,6 +35,10 @@ pub fn choose(outcomes: [Outcome], accuracy: Accuracy) -> Confidence? {
     threshold > certain / 2 and is_borne_out(threshold, outcomes, accuracy)
   }
 
+  claim if result is none {
+    every other in certain / 2 + 1..=certain { not is_borne_out(other, outcomes, accuracy) }
+  }
+
   ranked = outcomes.sorted_by(outcome => -outcome.confidence)
   var chosen: Confidence? = none, most_to_spare = 0, right = 0
   for at, outcome in ranked {
@@ -43,6 +48,10 @@ pub fn choose(outcomes: [Outcome], accuracy: Accuracy) -> Confidence? {
     // The best threshold so far would already be a sound answer.
     invariant if chosen is some(threshold) {
       threshold > certain / 2 and is_borne_out(threshold, outcomes, accuracy)
+    }
+
+    invariant if chosen is none {
+      most_to_spare == 0 and every size in 0..=at { not is_sound_cut(ranked, size, accuracy) }
     }
 
     if outcome.confidence <= certain / 2 { break }
@@ -64,7 +73,28 @@ pub fn choose(outcomes: [Outcome], accuracy: Accuracy) -> Confidence? {
     }
   }
 
+  prove if chosen is none {
+    every size in 0..=ranked.size { not is_sound_cut(ranked, size, accuracy) }
+  }
+
+  prove every other in certain / 2 + 1..=certain {
+    if chosen is none { not is_borne_out(other, outcomes, accuracy) }
+  } by {
+    size = ranked.find_where(outcome => outcome.confidence < other) else ranked.size
+    top_of_ranking(outcomes, ranked, size, other)
+    prove not is_sound_cut(ranked, size, accuracy)
+  }
+
   chosen
+}
+
+// Says that a threshold could fall just after the first `size` of the ranking, and be borne out.
+spec fn is_sound_cut(ranked: [Outcome], size: Int, accuracy: Accuracy) -> Bool {
+  20 <= size <= ranked.size
+    and size * (100 - accuracy) >= 100
+    and ranked[size - 1].confidence > certain / 2
+    and (size == ranked.size or ranked[size].confidence != ranked[size - 1].confidence)
+    and ranked[..size].count(outcome => outcome.is_right) * 100 >= size * accuracy
 }
 
 // If a threshold falls just after the first `passed` of the ranking, counting those counts them
