@@ -24,6 +24,7 @@ pub type Advisor {
   pub readonly levels: List<Level>,
 }
   claim @model.tree.is_backed_by(@examples.training)
+  claim calibration.were_tested_on(@examples.testing, @model, @levels)
   claim every depth, level in @levels { level.digits == 2 * (depth + 1) }
 
 pub fn learn(examples: [Example], take list: CodeList, policy: Policy) -> Advisor {

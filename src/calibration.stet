@@ -1,5 +1,7 @@
 // Sets a threshold for each depth, by trying the model on shipments that it wasn't trained on.
-import ./codes { level_digits }
+part proofs/calibration
+
+import ./codes { is_under, level_digits }
 import ./history { Example }
 import ./model { Candidate, Model, root }
 import ./threshold { Accuracy, Confidence, Outcome }
@@ -16,8 +18,12 @@ data Trial { example: Example, reached: Candidate }
 
 // Returns the trials that can take another step, once they've taken it.
 fn advance(model: Model, take trials: List<Trial>) -> List<Trial> {
+  claim result == trials.filter_map(trial => trial.after_step(model))
+
   var advanced = List<Trial>()
-  for trial in take trials {
+  for at, trial in take trials {
+    invariant advanced == (old trials)[..at].filter_map(done => done.after_step(model))
+
     Trial { example, reached } = take trial
 
     // An approved code that ends here can't say whether a longer one is right.
@@ -31,6 +37,12 @@ fn advance(model: Model, take trials: List<Trial>) -> List<Trial> {
   advanced
 }
 
+spec fn Trial.after_step(self, model: Model) -> Trial? {
+  if @example.code == @reached.prefix { return none }
+  step = try model.step_from(@reached, @example.words)
+  Trial { example: @example, reached: step.to }
+}
+
 fn Trial.outcome(self) -> Outcome {
   Outcome { confidence: @reached.confidence, is_right: @example.code.starts_with(@reached.prefix) }
 }
@@ -40,14 +52,24 @@ fn Trial.outcome(self) -> Outcome {
 pub fn calibrate(model: Model, testing: [Example], accuracy: Accuracy) -> List<Level> {
   claim every level in result { level.is_sound(accuracy) }
   claim every depth, level in result { level.digits == 2 * (depth + 1) }
+  claim were_tested_on(testing, model, result)
 
   var levels = List<Level>(), trials = testing.map(example => Trial { example, reached: root() })
   loop {
+    invariant trials == trials_past(model, levels, testing)
+    invariant every depth, level in levels {
+      level.outcomes == outcomes_below(model, levels[..depth], testing)
+    }
+
+    spec above = levels
+    proof outcomes_of_trials(model, above, testing)
     trials = advance(model, trials)
     if trials.is_empty() { return levels }
     outcomes = trials.map(trial => trial.outcome())
     chosen = threshold.choose(outcomes, accuracy)
     levels.push(Level { digits: (levels.size + 1) * level_digits, outcomes, threshold: chosen })
+    proof trials_that_pass(model, above, levels[above.size], testing)
+    proof outcomes_of_trials(model, levels, testing)
     lowest = chosen else return levels
     trials.retain(trial => trial.reached.confidence >= lowest)
   }
@@ -75,4 +97,24 @@ pub spec fn destination(model: Model, levels: [Level], words: [Text]) -> Candida
   from = try destination(model, levels[..levels.size - 1], words)
   step = try model.step_from(from, words)
   if deepest.trusts(step.to) { step.to } else { none }
+}
+
+// Returns how a test example does at the depth below these levels, if it's tried there. It isn't
+// once the steps have reached the whole of its approved code.
+pub spec fn outcome_below(model: Model, above: [Level], example: Example) -> Outcome? {
+  from = try destination(model, above, example.words)
+  if is_under(from.prefix, example.code) { return none }
+  step = try model.step_from(from, example.words)
+  Outcome { confidence: step.to.confidence, is_right: example.code.starts_with(step.to.prefix) }
+}
+
+pub spec fn outcomes_below(model: Model, above: [Level], testing: [Example]) -> [Outcome] {
+  testing.filter_map(example => outcome_below(model, above, example))
+}
+
+// Says that the levels' outcomes are those of these examples, and that none could be tried deeper.
+pub spec fn were_tested_on(testing: [Example], model: Model, levels: [Level]) -> Bool {
+  outcomes_below(model, levels, testing).is_empty() and every depth, level in levels {
+    level.outcomes == outcomes_below(model, levels[..depth], testing)
+  }
 }

@@ -210,6 +210,8 @@ pub fn Model.decide(self, parent: Str, candidates: [Candidate], words: [Text]) -
 // Returns the step that the model takes from a branch, before any threshold is applied. Only claims
 // use it, to say that testing and suggesting each take these steps and no others.
 pub fn Model.step_from(self, from: Candidate, words: [Text]) -> Step? {
+  claim if result is some(step) { codes.is_child(step.to.prefix, from.prefix) }
+
   :go(step) = @decide(from.prefix, @candidates(from, words), words) else return none
   step
 }

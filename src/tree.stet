@@ -51,7 +51,7 @@ pub type Tree { branches: Map<Text, Branch> }
     @children(parent).count_of(child) == Int(is_child(child, parent) and @branches.has(child))
   }
   claim every prefix: Text {
-    prefix == "" or @branches.has(prefix) == (@example_count(prefix) > 0)
+    @branches.has(prefix) == (prefix == "" or @example_count(prefix) > 0)
   }
 
 // Says that each branch has learned just the examples that are under it, and just their words.
@@ -120,9 +120,29 @@ fn Tree.learn(edit self, example: Example) {
         == (other == prefix or (is_under(example.code, other) and other.size <= at * 2))
     }
 
-    if not @branches.has(prefix) { @branches[codes.parent(prefix)].children.push(prefix) }
-    @branches.get_or_insert(prefix, Branch {}).learn(example.words)
+    @learn_at(prefix, example.words)
   }
+}
+
+fn Tree.learn_at(edit self, prefix: Str, words: [Text]) {
+  proved require prefix.size % 2 == 0
+
+  claim every other: Text {
+    @example_count(other) == (old self).example_count(other) + Int(other == prefix)
+  }
+
+  claim every other: Text, word: Text {
+    @has_seen(other, word)
+      == ((old self).has_seen(other, word) or (other == prefix and words.has(word)))
+  }
+
+  claim every other: Text, word: Text {
+    @sightings(other, word)
+      == (old self).sightings(other, word) + if other == prefix { words.count_of(word) } else { 0 }
+  }
+
+  if not @branches.has(prefix) { @branches[codes.parent(prefix)].children.push(prefix) }
+  @branches.get_or_insert(prefix, Branch {}).learn(words)
 }
 
 pub fn Tree.example_count(self, prefix: Str) -> Int { @branches.get(prefix)?.examples else 0 }
