@@ -4,7 +4,7 @@ import ./calibration { Level, destination }
 import ./codes { CodeList }
 import ./history { Example }
 import ./model { MinExamples, Model, Step }
-import ./split { Split }
+import ./split { Split, is_tested }
 import ./suggestion { Suggestion }
 import ./threshold { Accuracy }
 import ./words { words_of }
@@ -38,6 +38,21 @@ pub fn learn(examples: [Example], take list: CodeList, policy: Policy) -> Adviso
 
   claim if succeeds {
     every level in result.levels { level.is_sound(policy.accuracy) }
+  }
+
+  // No example is lost or counted twice, and the date that was asked for is the one that's used.
+  claim if succeeds {
+    result.test_from == (policy.test_from else split.last_quarter_start(examples))
+      and result.examples.testing == examples.filter(example => example.date >= result.test_from)
+      and result.examples.training
+        == examples.filter(example => not is_tested(example, examples, result.test_from))
+  }
+
+  // A history is only refused if it has one date, or nothing on one side.
+  claim if fails and split.last_quarter_start(examples) is some(usual) {
+    start = policy.test_from else usual
+    (every example in examples { example.date < start })
+      or every example in examples { is_tested(example, examples, start) }
   }
 
   default_start = split.last_quarter_start(examples) else fail CannotLearn.too_few_dates

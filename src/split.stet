@@ -7,10 +7,16 @@ pub type Split { pub readonly training: List<Example>, pub readonly testing: Lis
     every tested in @testing { trained.date < tested.date and trained.words != tested.words }
   }
 
+// Says that the example's description has an example on or after the date, with any code.
+pub spec fn is_tested(example: Example, examples: [Example], test_from: Date) -> Bool {
+  any other in examples { other.date >= test_from and other.words == example.words }
+}
+
 // An earlier example is set aside if its description is tested. That only happens when it was later
 // approved with another code, so the earlier code may have been overruled and is best not learned.
 pub fn split_at(examples: [Example], test_from: Date) -> Split {
   claim result.testing == examples.filter(example => example.date >= test_from)
+  claim result.training == examples.filter(example => not is_tested(example, examples, test_from))
   claim every trained in result.training { examples.has(trained) }
   claim every example in examples {
     result.training.has(example) or any tested in result.testing { tested.words == example.words }
@@ -19,12 +25,30 @@ pub fn split_at(examples: [Example], test_from: Date) -> Split {
   testing = examples.filter(example => example.date >= test_from)
   tested_words = Set.of(testing.map(example => example.words))
   training = examples.filter(example => not tested_words.has(example.words))
+  prove every example in examples {
+    tested_words.has(example.words) == is_tested(example, examples, test_from)
+  }
+
+  proof filter_same(
+    examples,
+    example => not tested_words.has(example.words),
+    example => not is_tested(example, examples, test_from),
+  )
   Split { training, testing }
 }
 
 // Returns the date from which about a quarter of the examples remain. A day is never divided, so
 // this is none unless there are two different dates.
 pub fn last_quarter_start(examples: [Example]) -> Date? {
+  claim (result is none) == every first in examples {
+    every second in examples { first.date == second.date }
+  }
+
+  claim if result is some(start) {
+    (any example in examples { example.date < start })
+      and any example in examples { example.date == start }
+  }
+
   dates = examples.map(example => example.date).sorted()
   earliest = try dates.first()
   dates[dates.size * 3 / 4..].first_where(date => date > earliest)

@@ -26,6 +26,8 @@ fn is_joiner(c: Char, word: Str) -> Bool {
 
 // Returns each word once, in sorted order. Two descriptions are identical if these are equal.
 pub fn words_of(description: Str) -> List<Text> {
+  claim every at in 1..result.size { result[at - 1] < result[at] }
+
   var words = List<Text>(), word = ""
   for c in unicode.fold_full(unicode.nfkc(description)).chars {
     if is_joiner(c, word) { continue }
