@@ -1,7 +1,9 @@
 // Joins the parts: splits the history, trains on one side and sets the thresholds on the other.
+part proofs/advisor
+
 import time { Date }
 import ./calibration { Level, destination }
-import ./codes { CodeList }
+import ./codes { CodeList, is_under }
 import ./history { Example }
 import ./model { MinExamples, Model, Step }
 import ./split { Split, is_tested }
@@ -118,4 +120,51 @@ pub fn Advisor.suggest(self, description: Str) -> Suggestion {
   }
 
   suggestion.suggest(@model, @levels, words_of(description))
+}
+
+// Says whether a suggestion is right at a depth. That's none if it doesn't go so deep, or if it has
+// gone on below the whole of the approved code.
+spec fn verdict(found: Suggestion, depth: Int, approved: Str) -> Bool? {
+  prefix = try found.steps.get(depth)?.to.prefix
+  if is_under(prefix, approved) and prefix != approved {
+    none
+  } else {
+    approved.starts_with(prefix)
+  }
+}
+
+spec fn Advisor.verdict_on(self, example: Example, depth: Int) -> Bool? {
+  verdict(suggestion.suggest(@model, @levels, example.words), depth, example.code)
+}
+
+spec fn Advisor.is_accurate_at(self, depth: Int, accuracy: Accuracy) -> Bool {
+  judged = @examples.testing.count(example => @verdict_on(example, depth) is not none)
+  right = @examples.testing.count(example => @verdict_on(example, depth) == true)
+  judged >= 20 and right * 100 >= judged * accuracy
+}
+
+// This is the promise from the user's side, with no mention of thresholds. If any suggestion goes
+// to a depth, then the suggestions for the test examples are accurate enough at that depth.
+pub proof fn no_depth_fails_the_tests(
+  examples: [Example],
+  list: CodeList,
+  policy: Policy,
+  description: Str,
+  depth: Size,
+) {
+  claim if learn(examples, list, policy) returns learned
+      and learned.suggest(description) returns found
+      and depth < found.steps.size
+      and every example in learned.examples.testing {
+        suggestion.suggest(learned.model, learned.levels, example.words) returns _
+      } {
+    learned.is_accurate_at(depth, policy.accuracy)
+  }
+
+  if learn(examples, list, policy) returns learned
+      and learned.suggest(description) returns found
+      and found.steps.get(depth) is some(step) {
+    prove depth < learned.levels.size and learned.levels[depth].trusts(step.to)
+    sound_level_is_accurate(learned, depth, policy.accuracy)
+  }
 }

@@ -1,0 +1,62 @@
+// These show that the outcomes which pass a threshold are the verdicts on the tests' suggestions.
+part of advisor
+
+proof fn sound_level_is_accurate(learned: Advisor, depth: Size, accuracy: Accuracy) {
+  spec is_open = learned.levels.get(depth) is some(level)
+    and level.threshold is not none
+    and level.is_sound(accuracy)
+  claim if is_open and every example in learned.examples.testing {
+    suggestion.suggest(learned.model, learned.levels, example.words) returns _
+  } {
+    learned.is_accurate_at(depth, accuracy)
+  }
+
+  if is_open
+      and learned.levels[depth].threshold is some(lowest)
+      and every example in learned.examples.testing {
+        suggestion.suggest(learned.model, learned.levels, example.words) returns _
+      } {
+    prove learned.levels[depth].outcomes == calibration.outcomes_below(
+      learned.model,
+      learned.levels[..depth],
+      learned.examples.testing,
+    )
+    prove threshold.is_borne_out(lowest, learned.levels[depth].outcomes, accuracy)
+    verdicts_are_outcomes(learned, learned.examples.testing, depth, lowest)
+  }
+}
+
+proof fn verdicts_are_outcomes(learned: Advisor, testing: [Example], depth: Size, lowest: Int) {
+  require depth < learned.levels.size
+    and learned.levels[depth].threshold is some(set)
+    and set == lowest
+  require every example in testing {
+    suggestion.suggest(learned.model, learned.levels, example.words) returns _
+  }
+
+  spec outcomes = calibration.outcomes_below(learned.model, learned.levels[..depth], testing)
+  claim outcomes.count(outcome => outcome.confidence >= lowest)
+    == testing.count(example => learned.verdict_on(example, depth) is not none)
+  claim outcomes.count(outcome => outcome.confidence >= lowest and outcome.is_right)
+    == testing.count(example => learned.verdict_on(example, depth) == true)
+
+  if testing.last() is some(last) {
+    verdicts_are_outcomes(learned, testing[..testing.size - 1], depth, lowest)
+    verdict_is_outcome(learned, last, depth, lowest)
+  }
+}
+
+proof fn verdict_is_outcome(learned: Advisor, example: Example, depth: Size, lowest: Int) {
+  require depth < learned.levels.size
+    and learned.levels[depth].threshold is some(set)
+    and set == lowest
+  require suggestion.suggest(learned.model, learned.levels, example.words) returns _
+
+  spec tried = calibration.outcome_below(learned.model, learned.levels[..depth], example)
+  claim learned.verdict_on(example, depth)
+    == if tried is some(outcome) and outcome.confidence >= lowest { outcome.is_right } else { none }
+
+  prove learned.levels[..depth + 1][..depth] == learned.levels[..depth]
+  prove suggestion.suggest(learned.model, learned.levels, example.words).steps.get(depth)?.to
+    == destination(learned.model, learned.levels[..depth + 1], example.words)
+}
