@@ -420,3 +420,36 @@ test "CSV names the lone word too, even if the chapter has no threshold" with sc
         + "|only one word, leather, points to 42, and an unknown word may name the goods|shoes"
   })
 }
+
+test "the report counts the tests that were wrong, and those that fell short" with scenarios {
+  past = bags_and_clothes()
+    + rows("2026-09-01", 1, "cotton T-shirt", "6403.99")
+    + rows("2026-09-01", 3, "handbag", "6403.99")
+    + rows("2026-09-01", 2, "wool sweater", "6110")
+  with_shop(past, () => {
+    expect tariff("report").stdout == """
+      Shipments:
+      64  trained on, from before 2026-09-01
+      30  tested with, from that date on
+
+      Digits  Tried  Threshold  Passed  Right  Coverage
+           2     30   99.9847%      27  96.2%     90.0%
+           4     27   95.0000%      27  96.2%     90.0%
+           6     25   95.0000%      25  96.0%     83.3%
+
+      Suggestions can go as deep as 6 digits.
+      A depth needs 20 tests to pass, with 95% right.
+
+      """
+  })
+}
+
+test "a depth that the later shipments contradict is neither reported nor suggested"
+    with scenarios {
+  past = bags_and_clothes() + rows("2026-09-01", 2, "cotton T-shirt", "6109.90")
+  with_shop(past, () => {
+    expect tariff("report").stdout.contains("Suggestions can go as deep as 4 digits.")
+    row = csv.rows(tariff("suggest --csv 'cotton T-shirt'").stdout, ',')[1]
+    expect row[1] == "6109" and row[6] == "testing hasn't shown that 6 digits can be trusted"
+  })
+}

@@ -1,0 +1,9 @@
+import ./model { root }
+
+test "only a step's three strongest words are shown" {
+  step = Step { to: root(), tipping_words: ["wool", "knit", "sweater", "crew"] }
+  expect strongest_words(step) == "wool, knit, sweater"
+}
+
+expect reason(:retired) == "the likeliest branch isn't in the current list"
+expect reason(:no_history) == "the training examples go no deeper"
