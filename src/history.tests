@@ -1,4 +1,4 @@
-import ./helpers { example }
+import ./helpers { day, example }
 import ./sheet { Mistake }
 
 test "repeats count once, from their first date, and another code is another example" {
@@ -34,4 +34,29 @@ test "a mistake in the history is reported with its line" {
     line: 1,
     message: "the header has no \"date\" column",
   }
+}
+
+table Product | description: Str | words: Str | code: Str {
+  hat         | "felt hat"       | "felt hat" | "65"
+  reworded    | "HAT of felt"    | "felt hat" | "65"
+  recoded     | "felt hat"       | "felt hat" | "6505"
+  cap         | "cap"            | "cap"      | "65"
+}
+
+type Day = Int where 1 <= it <= 4
+
+test "in any order of rows, each example has the date of its first shipment" (
+  rows: List<(Day, Product)>,
+) {
+  lines = rows.map(((number, product)) => "{day(number)},{product.description},{product.code}\n")
+  history = read_history("date,description,code\n" + lines.join(""))
+  expected = Set.of(rows.map(((_, product)) => {
+    same = rows.filter(((_, other)) => other.words == product.words and other.code == product.code)
+    first = same.map(((number, _)) => number).min() else panic("a row is the same as itself")
+    "{day(first)} {product.words} {product.code}"
+  }))
+
+  found = history.examples.map(known => "{known.date} {known.words.join(" ")} {known.code}")
+  expect found.sorted() == expected.keys().sorted()
+  expect history.repeats == rows.size - expected.size
 }

@@ -52,6 +52,36 @@ test "a retired or a rare branch isn't even an alternative" {
   expect ask("wool sweater").code() == "6110" and not ask("wool sweater").others().has("611011")
 }
 
+// Asks about a hat, where each chapter has that many examples of its goods.
+fn ask_for_hat(chapters: [(Str, Int, Str)]) -> Suggestion {
+  var list = codes.CodeList.new()
+  for (code, _, _) in chapters { list.add(code, "") }
+  examples =
+    chapters.flat_map(((code, count, goods)) => List.filled(count, example(1, goods, code)))
+  suggest(Model.new(examples, list, 1), levels_at([0]), ["hat"])
+}
+
+test "the alternatives are the three likeliest, whether or not a step is taken" {
+  taken = ask_for_hat([
+    ("01", 1, "cap"),
+    ("02", 3, "cap"),
+    ("03", 9, "hat"),
+    ("04", 2, "cap"),
+    ("05", 4, "cap"),
+  ])
+  expect taken.code() == "03" and taken.others() == ["05", "02", "04"]
+  stopped = ask_for_hat([("01", 1, "hat"), ("02", 3, "hat"), ("03", 9, "hat"), ("04", 2, "hat")])
+  expect stopped.code() == "" and stopped.others() == ["03", "02", "04"]
+}
+
+test "an alternative needs 0.1%, and not a millionth more" {
+  candidates = [
+    Candidate { prefix: "61", confidence: 999 },
+    Candidate { prefix: "73", confidence: 1_000 },
+  ]
+  expect leading(small_model(), candidates) == [candidates[1]]
+}
+
 expect ask("live horse") == Suggestion {
   steps: [],
   stop: :no_known_words,

@@ -86,3 +86,8 @@ test "ranking matches a plain version of Bayes' rule" (
     }
   }
 }
+
+test "branches that tie are ranked by their codes, whichever was learned first" {
+  tree = train(["03", "01", "02"].map(code => example(1, "hat", code)))
+  expect tree.rank("", ["hat"]).map(child => child.prefix) == ["01", "02", "03"]
+}

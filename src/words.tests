@@ -10,6 +10,8 @@ test "case, order, punctuation, repeats, numbers and filler don't make a new des
 
 expect words_of("stainless-steel M8 bolt 2-pack") == ["bolt", "m8", "pack", "stainless", "steel"]
 expect words_of("CAFE\u{301} Größe") == words_of("café GRÖSSE")
+expect words_of("T\u{2010}shirt") == ["tshirt"]
+expect words_of("a an and for in of on or the to with").is_empty()
 expect words_of("कपास") == ["कपास"]
 expect words_of(each("", " -- ", "12 of 100")).is_empty()
 
