@@ -164,7 +164,6 @@ pub proof fn no_depth_fails_the_tests(
   if learn(examples, list, policy) returns learned
       and learned.suggest(description) returns found
       and found.steps.get(depth) is some(step) {
-    prove depth < learned.levels.size and learned.levels[depth].trusts(step.to)
     sound_level_is_accurate(learned, depth, policy.accuracy)
   }
 }

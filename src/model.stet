@@ -181,11 +181,8 @@ pub fn Model.decide(self, parent: Str, candidates: [Candidate], words: [Text]) -
     if not strays.is_empty() { return :stop(:stray_words(leader.prefix, strays)) }
   }
 
+  // By now a word favors the leader, and `lone_word` looks at just those that do.
   proof {
-    prove every word in tipping_words {
-      words.has(word) and @favors(parent, leader.prefix, candidates.get(1), word)
-    }
-
     prove every word in words {
       @favors(parent, leader.prefix, candidates.get(1), word)
         == if tipping_words.is_empty() { @tree.knows(word) } else { tipping_words.has(word) }
@@ -202,8 +199,6 @@ pub fn Model.decide(self, parent: Str, candidates: [Candidate], words: [Text]) -
     return :stop(:only_one_word(leader.prefix, lone))
   }
 
-  prove words.any(word => @may_name_new_goods(word))
-    == (words.count(word => @may_name_new_goods(word)) > 0)
   :go(Step { to: leader, tipping_words })
 }
 

@@ -29,11 +29,6 @@ pub fn split_at(examples: [Example], test_from: Date) -> Split {
     tested_words.has(example.words) == is_tested(example, examples, test_from)
   }
 
-  proof filter_same(
-    examples,
-    example => not tested_words.has(example.words),
-    example => not is_tested(example, examples, test_from),
-  )
   Split { training, testing }
 }
 

@@ -73,16 +73,12 @@ pub fn choose(outcomes: [Outcome], accuracy: Accuracy) -> Confidence? {
     }
   }
 
-  prove if chosen is none {
-    every size in 0..=ranked.size { not is_sound_cut(ranked, size, accuracy) }
-  }
-
+  // Any threshold that was borne out would have been a cut that the loop tried.
   prove every other in certain / 2 + 1..=certain {
     if chosen is none { not is_borne_out(other, outcomes, accuracy) }
   } by {
     size = ranked.find_where(outcome => outcome.confidence < other) else ranked.size
     top_of_ranking(outcomes, ranked, size, other)
-    prove not is_sound_cut(ranked, size, accuracy)
   }
 
   chosen

@@ -115,6 +115,7 @@ fn Tree.learn(edit self, example: Example) {
   for at, prefix in prefixes {
     invariant @has_added(old self, example, at * codes.level_digits)
 
+    // The code has just one branch of this length.
     prove every other: Text {
       (is_under(example.code, other) and other.size <= (at + 1) * 2)
         == (other == prefix or (is_under(example.code, other) and other.size <= at * 2))

@@ -16,12 +16,6 @@ proof fn sound_level_is_accurate(learned: Advisor, depth: Size, accuracy: Accura
       and every example in learned.examples.testing {
         suggestion.suggest(learned.model, learned.levels, example.words) returns _
       } {
-    prove learned.levels[depth].outcomes == calibration.outcomes_below(
-      learned.model,
-      learned.levels[..depth],
-      learned.examples.testing,
-    )
-    prove threshold.is_borne_out(lowest, learned.levels[depth].outcomes, accuracy)
     verdicts_are_outcomes(learned, learned.examples.testing, depth, lowest)
   }
 }
@@ -56,7 +50,6 @@ proof fn verdict_is_outcome(learned: Advisor, example: Example, depth: Size, low
   claim learned.verdict_on(example, depth)
     == if tried is some(outcome) and outcome.confidence >= lowest { outcome.is_right } else { none }
 
-  prove learned.levels[..depth + 1][..depth] == learned.levels[..depth]
   prove suggestion.suggest(learned.model, learned.levels, example.words).steps.get(depth)?.to
     == destination(learned.model, learned.levels[..depth + 1], example.words)
 }

@@ -43,11 +43,7 @@ proof fn trials_that_pass(model: Model, above: [Level], level: Level, testing: [
     prove trial_past(model, above + [level], last)
       == if tried is some(trial) and level.trusts(trial.reached) { tried } else { none }
     prove trials_below(model, above, [last]) == if tried is some(trial) { [trial] } else { [] }
-    prove trials_past(model, above, testing)
-      == trials_past(model, above, earlier) + trials_past(model, above, [last])
     prove trials_below(model, above, testing)
       == trials_below(model, above, earlier) + trials_below(model, above, [last])
-    prove trials_below(model, above, [last]).filter(trial => level.trusts(trial.reached))
-      == trials_past(model, above + [level], [last])
   }
 }
