@@ -158,6 +158,15 @@ pub fn Model.decide(self, parent: Str, candidates: [Candidate], words: [Text]) -
     @has_enough_words(step, words)
   }
 
+  claim if result is :go(step) {
+    every word: Text {
+      step.tipping_words.has(word)
+        == (words.has(word)
+          and candidates.get(1) is some(rival)
+          and @tree.tips(parent, step.to.prefix, rival.prefix, word))
+    }
+  }
+
   // Nothing else stops a step.
   claim if candidates.first() is some(leader) and codes.is_child(leader.prefix, parent) {
     (result is :go(_)) == @supports(parent, leader.prefix, candidates.get(1), words)
