@@ -67,22 +67,50 @@ get a wrong code, so a specialist still has the last word.
 
 ## What's proved
 
+The proofs begin with the examples and the list as they were read, and end with the suggestion before
+it's printed. They cover every history and description, but only runs that don't crash or hang.
+
+**Learning**
+- The examples from the first test day on are the tests. Every other one is trained on, once, unless
+  its description is tested. Learning is only refused with under two dates, or nothing on one side.
+- No description's words are in both training and testing, and every test example is dated later
+  than every training example.
+- Each branch has counted exactly the training examples under it, and exactly their words. So a word
+  is known if and only if a training example has it.
+- The branches that compete at a fork are just those directly below it that have a training example.
+
+**Thresholds**
+- A depth's outcomes are the steps that suggestions would try there for the test examples, one for
+  each, and right just when the approved code begins with that prefix. A test is only left out if
+  its suggestion stops on the way, or has already reached the whole of its approved code.
+- A depth has a threshold if and only if one above 50% is passed by enough of those outcomes, with
+  the required share of them right, and then it's such a one.
+- If any suggestion goes to a depth, then so do the suggestions for at least 20 test examples, and
+  the required share of those is right. That leaves out any that go on below a short approved code.
+
+**Suggestions**
 - Every suggestion and alternative begins a code in the list, and has at least the minimum number
   of training examples under it.
-- No description's words are in both training and testing, and every test example is dated later
-  than every training example. A word counts as known only if a training example has it.
+- The steps begin with a chapter, and each adds two digits to the one before. Each meets the
+  threshold that was set for its number of digits.
+- A suggestion never stops early. It steps to the branch that's ranked first whenever that is
+  current, has enough examples, meets the rules about words in NOTES.md and passes its threshold.
+  The ranking and the confidences are only tested.
+- A step's tipping words are just the description's words that were seen under its branch, and whose
+  smoothed rate there is at least twice that in the branch that's ranked second.
 - A description with no word from the training examples gets no suggestion and no alternatives.
 - If a description has a word with no digit that no training example has, any suggestion's chapter
   rests on two different words of the description that training examples do have. Both are among
-  that step's tipping words, unless the model has only one chapter. Which words tip is only tested.
-- Each step of a suggestion meets its depth's threshold. Among the test outcomes that were recorded
-  for that depth, at least 20 meet the threshold, and at least the required share of those is right.
+  that step's tipping words, unless training has only one chapter.
 
 ## What's only tested
 
-- Reading the files, splitting a description into words, and printing.
-- The probabilities and the choice of threshold, which are compared with plain versions.
-- The tipping words, the order of the alternatives, and recording each test as right or wrong.
-- That thresholds are set on the same decisions that suggestions are made by. One function makes both.
-- That it suggests anything at all, and is accurate on new shipments. test/large.py scores it on a
+- Reading the files and options, merging repeated shipments, splitting a description into words,
+  and printing, which includes the report's figures.
+- The probabilities, the ranking, and which of the thresholds that would do is chosen. These are
+  compared with plain versions. That a probability is from 0 to 1 is checked on every call.
+- Which alternatives are shown, their order and that of the tipping words, the reason that's given
+  for stopping, and that the tests are a quarter of the examples by default.
+- That it doesn't crash or hang.
+- How often it makes a suggestion, and its accuracy on new shipments. test/large.py scores it on a
   generated history of 100,000. It hasn't been tried on a real importer's data.
