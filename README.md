@@ -83,8 +83,8 @@ it's printed. They cover every history and description, but only runs that don't
 - A depth's outcomes are the steps that suggestions would try there for the test examples, one for
   each, and right just when the approved code begins with that prefix. A test is only left out if
   its suggestion stops on the way, or has already reached the whole of its approved code.
-- A depth has a threshold if and only if one above 50% is passed by enough of those outcomes, with
-  the required share of them right, and then it's such a one.
+- A depth's threshold is above 50%, enough of its outcomes pass it, and the required share of those
+  is right. A depth only goes without one if no threshold would do.
 - If any suggestion goes to a depth, then so do the suggestions for at least 20 test examples, and
   the required share of those is right. That leaves out any that go on below a short approved code.
 
