@@ -40,6 +40,13 @@ test "a mistake in the list is reported with its line" {
   expect read_list("code\n\"61\n") fails Mistake { line: 2, message: "a quote isn't closed" }
 }
 
+test "a code that lost a zero at each end isn't read as another chapter's" {
+  expect read_list("code\n4202.21\n901.9\n") fails Mistake {
+    line: 3,
+    message: "\"901.9\" has an odd number of digits before its dot. Did a spreadsheet drop a zero?",
+  }
+}
+
 expect prefixes("610910") == ["61", "6109", "610910"]
 
 expect ["01", "6109", "610910", "6109100010"].map(code => dotted(code))
