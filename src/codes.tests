@@ -47,6 +47,26 @@ test "a code that lost a zero at each end isn't read as another chapter's" {
   }
 }
 
+test "a code that a spreadsheet took for a number is refused, or still leads to the same goods" {
+  // Every place for a zero is tried. No tariff has a chapter 00.
+  var code: Text = each("09", "10", "61")
+  for _ in 0..each(0..=3) { code.add(each("00", "01", "90", "21")) }
+  dot = each(1..=code.size / 2) * 2
+  written = if dot < code.size { "{code[..dot]}.{code[dot..]}" } else { code }
+  expect read_list("code\n{written}").titles.keys() == [code]
+
+  number = written.to_float() else panic("it has one dot at most")
+  list = read_list("code\n{number}") catch mistake {
+    expect mistake.message.ends_with("Did a spreadsheet drop a zero?")
+    return
+  }
+
+  expect list.titles.all((found, _) => code.starts_with(found))
+}
+
+// Some tariffs print the last digits in groups that aren't pairs.
+expect read_list("code\n{each("6109 10 000 0", "6109.10.000.0")}").is_current("6109100000")
+
 expect prefixes("610910") == ["61", "6109", "610910"]
 
 expect ["01", "6109", "610910", "6109100010"].map(code => dotted(code))
