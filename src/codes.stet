@@ -16,6 +16,13 @@ pub fn read_code(row: sheet.Row) -> Text {
     fail row.mistake("\"{written}\" has an odd number of digits. Did a spreadsheet drop a zero?")
   }
 
+  // A spreadsheet saves 0901.90 as 901.9, whose digits still pair up, but in the wrong chapter.
+  if written.replace(" ", "").find('.') is some(dot) and dot % level_digits != 0 {
+    fail row.mistake(
+      "\"{written}\" has an odd number of digits before its dot. Did a spreadsheet drop a zero?"
+    )
+  }
+
   digits
 }
 
