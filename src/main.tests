@@ -453,3 +453,11 @@ test "a depth that the later shipments contradict is neither reported nor sugges
     expect row[1] == "6109" and row[6] == "testing hasn't shown that 6 digits can be trusted"
   })
 }
+
+test "one early shipment doesn't push a bulk import into the tests" with scenarios {
+  past = shop_history(Product.all, 24, 6) + "2025-12-01,wool sweater,6110.11\n"
+  with_shop(past, () => {
+    expect tariff("report").stdout.lines()[1..3]
+      == ["97  trained on, from before 2026-09-01", "24  tested with, from that date on"]
+  })
+}
