@@ -44,6 +44,12 @@ pub fn last_quarter_start(examples: [Example]) -> Date? {
       and any example in examples { example.date == start }
   }
 
+  // Only the first test day can make the tests more than a third of the examples.
+  claim if result is some(start) {
+    examples.count(example => example.date < start)
+      >= 2 * examples.count(example => example.date > start)
+  }
+
   dates = examples.map(example => example.date).sorted()
   earliest = try dates.first()
   dates[dates.size * 3 / 4..].first_where(date => date > earliest)

@@ -20,3 +20,19 @@ test "testing starts three quarters of the way through, and never on the first d
   expect start_for([1, 2]) == day(2)
   expect start_for([3, 3, 3]) is none and start_for([]) is none
 }
+
+type Shipped = Int where 1 <= it <= 60
+
+test "however busy each day is, neither training nor testing is left needlessly small" (
+  by_day: List<Shipped>,
+) {
+  if by_day.size < 2 { return }
+  var days = List<Int>()
+  for number, shipped in by_day { days.grow_by(shipped, number) }
+  start = start_for(days)
+  first = days.first_where(number => day(number) == start) else panic("it's one of the days")
+
+  is_enough = List.filled_by(by_day.size, at => by_day[..at].sum() >= 2 * by_day[at + 1..].sum())
+  expect is_enough[first] and by_day[first + 1..].sum() * 4 < days.size
+  expect by_day[first..].sum() * 4 >= days.size or not is_enough[first - 1]
+}
