@@ -26,6 +26,8 @@
 - If a description is approved with a new code in the test period, it's tested and not trained on.
 - Test shipments are never learned, so the model that suggests is exactly the one that was tested.
 - A day is never divided between training and testing. A history with nothing on one side is refused.
+- By default, the day on which the last quarter begins is tested. It's trained on if it's the first
+  day, or if fewer than twice as many examples come before it as after it.
 - A code is pairs of digits, with any dots or spaces, but its first dot can't split a pair. A bad
   code or date refuses the whole file.
 - Other columns and blank rows are ignored. Semicolons, tabs or bars may separate the cells.

@@ -51,6 +51,37 @@ pub fn last_quarter_start(examples: [Example]) -> Date? {
   }
 
   dates = examples.map(example => example.date).sorted()
-  earliest = try dates.first()
-  dates[dates.size * 3 / 4..].first_where(date => date > earliest)
+  boundary = try dates.get(dates.size * 3 / 4)
+  earlier = examples.count(example => example.date < boundary)
+  later = examples.count(example => example.date > boundary)
+
+  // A busy day, such as a bulk import, is trained on if too little comes before it.
+  if earlier > 0 and earlier >= 2 * later { return boundary }
+  next = try dates.first_where(date => date > boundary)
+  proof counts_around(examples, dates, dates.size * 3 / 4 + 1, next)
+  next
+}
+
+// If the first `size` of the sorted dates are before a day, then so are that many examples.
+proof fn counts_around(examples: [Example], dates: [Date], size: Int, day: Date) {
+  require is_permutation(dates, examples.map(example => example.date))
+  require 0 <= size <= dates.size, every date in dates[..size] { date < day }
+
+  claim examples.count(example => example.date < day) >= size
+  claim examples.count(example => example.date > day) <= examples.size - size
+
+  count_of_dates(examples, day)
+  prove dates == dates[..size] + dates[size..]
+  count_join(dates[..size], dates[size..], date => date < day)
+  count_join(dates[..size], dates[size..], date => date > day)
+  prove dates[..size].count(date => date < day) == size
+  prove dates[..size].count(date => date > day) == 0
+}
+
+proof fn count_of_dates(examples: [Example], day: Date) {
+  spec dates = examples.map(example => example.date)
+  claim dates.count(date => date < day) == examples.count(example => example.date < day)
+  claim dates.count(date => date > day) == examples.count(example => example.date > day)
+
+  if examples.size > 0 { count_of_dates(examples[..examples.size - 1], day) }
 }
