@@ -461,3 +461,16 @@ test "one early shipment doesn't push a bulk import into the tests" with scenari
       == ["97  trained on, from before 2026-09-01", "24  tested with, from that date on"]
   })
 }
+
+test "a trained description isn't tested for being typed with other marks" with scenarios {
+  retyped = each("men's wool sweater™", "men´s wool sweater")
+  past =
+    bags_and_clothes() + "2026-01-05,men's wool sweater,6110.11\n2026-09-01,{retyped},6110.11\n"
+  with_shop(past, () => {
+    expect tariff("report").stdout.lines()[1..4] == [
+      "65  trained on, from before 2026-09-01",
+      "24  tested with, from that date on",
+      " 1  left out as repeats of a description and its code",
+    ]
+  })
+}

@@ -15,6 +15,9 @@ expect words_of("a an and for in of on or the to with").is_empty()
 expect words_of("कपास") == ["कपास"]
 expect words_of(each("", " -- ", "12 of 100")).is_empty()
 
+expect words_of("cotton T-shirt™") == ["cotton", "tshirt"]
+expect words_of(each("men´s", "men‘s", "men`s", "menʼs")) == ["mens"]
+
 test "any text gives distinct words, whichever half comes first" (first: Text, second: Text) {
   words = words_of("{first} {second}")
   expect words == words_of("{second} {first}")
