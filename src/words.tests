@@ -18,6 +18,27 @@ expect words_of(each("", " -- ", "12 of 100")).is_empty()
 expect words_of("cotton T-shirt™") == ["cotton", "tshirt"]
 expect words_of(each("men´s", "men‘s", "men`s", "menʼs")) == ["mens"]
 
+const apostrophes = "'‘’`´\u{1fef}＇\u{ff40}"
+
+// These stand for letters, as ㎏ does for kg. The ranges are of enclosed letters, radicals and
+// units.
+fn is_abbreviation(c: Char) -> Bool {
+  "₨℀℁℃℅℆℉№℡℻﷼".chars.any(other => other == c)
+    or c is '\u{249c}'..='\u{24e9}' | '\u{2e80}'..='\u{2fd5}' | '\u{3192}'..='\u{33ff}'
+    or c is '\u{1f110}'..='\u{1f14f}' | '\u{1f190}' | '\u{1f200}'..='\u{1f251}'
+    or c is '\u{1ccd6}'..='\u{1ccef}'
+}
+
+test "punctuation and symbols only separate words, unless they're apostrophes" {
+  marks = List.filled_by(0x2_0000, at => Char.of(u32(at))).filter_map(c => c)
+  expect marks.filter(c => {
+    expected = if apostrophes.chars.any(other => other == c) { "hatwool" } else { "hat wool" }
+    unicode.is_punctuation_or_symbol(c)
+      and not is_abbreviation(c)
+      and words_of("{c}hat{c}wool{c}").join(" ") != expected
+  }) == []
+}
+
 test "any text gives distinct words, whichever half comes first" (first: Text, second: Text) {
   words = words_of("{first} {second}")
   expect words == words_of("{second} {first}")
