@@ -20,7 +20,8 @@
 ## Other rules
 - Descriptions are identical if they have the same words, whatever their case, order, punctuation
   or repeats. Bare numbers and English filler such as "of" aren't words. "T-shirt" and "men's" are
-  one word each. Plurals are different words from their singulars.
+  one word each, with any kind of apostrophe, but "T shirt" is two. ™ and ® count as punctuation.
+  Plurals are different words from their singulars.
 - An example is a description with its code. It counts once however often it's shipped, and has the
   date of its first shipment. A row with no words is left out.
 - If a description is approved with a new code in the test period, it's tested and not trained on.
