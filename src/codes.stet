@@ -138,7 +138,7 @@ pub fn CodeList.title(self, prefix: Str) -> Str { @titles.get(prefix) else "" }
 // Reads a CSV file that has a `code` column, and may have a `title` column.
 pub fn read_list(text: Str) -> CodeList {
   var list = CodeList.new()
-  sheet.each_row(text, ["code"], row => list.add(read_code(row), row.cell("title")))
+  sheet.each_row(text, ["code"], ["title"], row => list.add(read_code(row), row.cell("title")))
   if list.titles.is_empty() {
     fail sheet.Mistake { line: 1, message: "the list has no codes" }
   }

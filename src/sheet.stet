@@ -14,20 +14,52 @@ pub fn Row.cell(self, column: Str) -> Str {
 
 pub fn Row.mistake(self, message: Str) -> Mistake { Mistake { line: @line, message } }
 
-// Calls `visit` on each row that isn't blank. The header has to name the `required` columns.
-pub fn each_row(text: Str, required: [Str], visit: fn(Row) fails Mistake) {
+// Moves to the next row that isn't blank, or returns false if there's none.
+fn next_filled(edit reader: csv.Reader) -> Bool {
+  while reader.next() {
+    if reader.row.any(cell => not cell.is_blank()) { return true }
+  }
+
+  false
+}
+
+fn read_header(edit reader: csv.Reader) -> List<Text> {
+  if not next_filled(edit reader) { return [] }
+  reader.row.map(name => name.trim().lower_ascii())
+}
+
+// Other columns can mislead the guess, so it gives way to a separator that finds the required ones.
+fn separator_of(text: Str, required: [Str]) -> csv.Separator {
+  guess = csv.guess_separator(text)
+  choices: List<csv.Separator> = [guess, ',', ';', '\t', '|']
+  choices.first_where(separator => {
+    var reader = csv.reader(text, separator)
+    names = read_header(edit reader) catch _ { return false }
+    required.all(column => names.has(column))
+  }) else guess
+}
+
+// Calls `visit` on each row that isn't blank. The header has to name the `required` columns, and
+// may name the `optional` ones. Any others are ignored.
+pub fn each_row(text: Str, required: [Str], optional: [Str] = [], visit: fn(Row) fails Mistake) {
   {
-    var reader = csv.named_reader(text, csv.guess_separator(text))
-    reader.rename_columns(name => name.trim().lower_ascii())
-    for column in required {
-      if not reader.names.any(name => name == column) {
-        fail Mistake { line: reader.line, message: "the header has no \"{column}\" column" }
-      }
+    var reader = csv.reader(text, separator_of(text, required))
+    names = read_header(edit reader)
+    if required.first_where(column => not names.has(column)) is some(missing) {
+      fail Mistake { line: reader.line, message: "the header has no \"{missing}\" column" }
     }
 
-    while reader.next() {
-      if reader.row.all(cell => cell.is_blank()) { continue }
-      visit(Row { line: reader.line, names: reader.names, cells: reader.row })
+    used = names.filter(name => required.has(name) or optional.has(name))
+    if Set.of(used).size < used.size {
+      fail csv.ParseError { line: reader.line, kind: :duplicate_column }
+    }
+
+    while next_filled(edit reader) {
+      if reader.row.size != names.size {
+        fail csv.ParseError { line: reader.line, kind: :wrong_cell_count }
+      }
+
+      visit(Row { line: reader.line, names, cells: reader.row })
     }
   } catch csv.ParseError(e) {
     fail Mistake { line: e.line, message: "{e.kind.message()}" }
