@@ -68,3 +68,9 @@ test "a file is refused if it's unclear which cell is meant" {
     message: "a row has a different number of cells than the header",
   }
 }
+
+test "any kind of space may surround a cell, or be inside a code" {
+  space = each(" ", "\u{a0}", "\u{2009}", "\u{202f}", "\u{3000}")
+  text = "date , description,code\n 2026-01-01 ,hat, 6505 00.30 \n".replace(" ", space)
+  expect history.read_history(text).examples.map(example => example.code) == ["65050030"]
+}
