@@ -1,4 +1,5 @@
 // Tariff codes, and the current list of them. A code or a prefix is kept as its digits alone.
+import unicode
 import ./sheet
 
 // The digits that each level of the tree adds.
@@ -7,7 +8,8 @@ pub const level_digits = 2
 // Reads a code such as 6109.10.00 or 6109 10 00.
 pub fn read_code(row: sheet.Row) -> Text {
   written = row.cell("code")
-  digits = written.replace(".", "").replace(" ", "")
+  unspaced = unicode.split_where(written, c => unicode.category(c) is :space_separator).join("")
+  digits = unspaced.replace(".", "")
   if digits.is_empty() or not digits.bytes.all(byte => byte.is_digit()) {
     fail row.mistake("\"{written}\" isn't a tariff code")
   }
@@ -17,7 +19,7 @@ pub fn read_code(row: sheet.Row) -> Text {
   }
 
   // A spreadsheet saves 0901.90 as 901.9, whose digits still pair up, but in the wrong chapter.
-  if written.replace(" ", "").find('.') is some(dot) and dot % level_digits != 0 {
+  if unspaced.find('.') is some(dot) and dot % level_digits != 0 {
     fail row.mistake(
       "\"{written}\" has an odd number of digits before its dot. Did a spreadsheet drop a zero?"
     )

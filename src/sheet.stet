@@ -1,5 +1,6 @@
 // Reads the CSV files that people export from a spreadsheet.
 import csv
+import unicode
 
 // A mistake in a file, in words for the person who has to mend it.
 pub data Mistake { line: Int, message: Text }
@@ -9,7 +10,7 @@ pub type Row { pub readonly line: Int, names: [Text], cells: [Text] }
 // Returns the cell without its surrounding spaces, or "" if the file has no such column.
 pub fn Row.cell(self, column: Str) -> Str {
   at = @names.find_where(name => name == column) else return ""
-  @cells[at].trim()
+  unicode.trim(@cells[at])
 }
 
 pub fn Row.mistake(self, message: Str) -> Mistake { Mistake { line: @line, message } }
@@ -25,7 +26,7 @@ fn next_filled(edit reader: csv.Reader) -> Bool {
 
 fn read_header(edit reader: csv.Reader) -> List<Text> {
   if not next_filled(edit reader) { return [] }
-  reader.row.map(name => name.trim().lower_ascii())
+  reader.row.map(name => unicode.trim(name).lower_ascii())
 }
 
 // Other columns can mislead the guess, so it gives way to a separator that finds the required ones.
