@@ -87,6 +87,7 @@ pub fn Advisor.suggest(self, description: Str) -> Suggestion {
   claim every step in result.steps { @may_offer(step.to.prefix) }
   claim every other in result.alternatives { @may_offer(other.prefix) }
   claim suggestion.is_chain(result.steps)
+  claim suggestion.follows_model(result.steps, @model, words_of(description))
 
   // It takes every step that the model decides on and the thresholds allow, and no other.
   claim every depth in 0..@levels.size {

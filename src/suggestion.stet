@@ -30,8 +30,16 @@ pub spec fn is_chain(steps: [Step]) -> Bool {
   }
 }
 
+// Says that each step is the model's own from the one before, with just its tipping words.
+pub spec fn follows_model(steps: [Step], model: Model, words: [Text]) -> Bool {
+  every depth, step in steps {
+    model.step_from(if depth == 0 { root() } else { steps[depth - 1].to }, words) == step
+  }
+}
+
 pub fn suggest(model: Model, levels: [Level], words: [Text]) -> Suggestion {
   claim is_chain(result.steps)
+  claim follows_model(result.steps, model, words)
   claim every depth in 0..levels.size {
     result.steps.get(depth)?.to == destination(model, levels[..depth + 1], words)
   }
@@ -52,6 +60,7 @@ pub fn suggest(model: Model, levels: [Level], words: [Text]) -> Suggestion {
   var steps = List<Step>(), others = List<Candidate>(), reached = root()
   loop {
     invariant is_chain(steps) and reached == (steps.last()?.to else root())
+    invariant follows_model(steps, model, words)
     invariant steps.size <= levels.size
       and destination(model, levels[..steps.size], words) == reached
     invariant every depth, step in steps {
