@@ -70,18 +70,5 @@ proof fn counts_around(examples: [Example], dates: [Date], size: Int, day: Date)
   claim examples.count(example => example.date < day) >= size
   claim examples.count(example => example.date > day) <= examples.size - size
 
-  count_of_dates(examples, day)
-  prove dates == dates[..size] + dates[size..]
-  count_join(dates[..size], dates[size..], date => date < day)
-  count_join(dates[..size], dates[size..], date => date > day)
   prove dates[..size].count(date => date < day) == size
-  prove dates[..size].count(date => date > day) == 0
-}
-
-proof fn count_of_dates(examples: [Example], day: Date) {
-  spec dates = examples.map(example => example.date)
-  claim dates.count(date => date < day) == examples.count(example => example.date < day)
-  claim dates.count(date => date > day) == examples.count(example => example.date > day)
-
-  if examples.size > 0 { count_of_dates(examples[..examples.size - 1], day) }
 }

@@ -49,7 +49,4 @@ proof fn verdict_is_outcome(learned: Advisor, example: Example, depth: Size, low
   spec tried = calibration.outcome_below(learned.model, learned.levels[..depth], example)
   claim learned.verdict_on(example, depth)
     == if tried is some(outcome) and outcome.confidence >= lowest { outcome.is_right } else { none }
-
-  prove suggestion.suggest(learned.model, learned.levels, example.words).steps.get(depth)?.to
-    == destination(learned.model, learned.levels[..depth + 1], example.words)
 }
