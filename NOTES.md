@@ -1,6 +1,22 @@
 # Notes
 
 ## Open questions
+- **Should the only branch ever used need a word, if the list has others?** Today it doesn't, so with
+  the sample data "socks" and even "silk ankle socks" get 6115.95, socks of cotton, at over 95%.
+  Stopping at 6115 would be safer, but would also stop "cotton socks". A middle way is to stop only
+  beside an unknown word, which would still let "socks" through.
+- **Should a rare runner-up be able to block a step?** A branch with one example is smoothed to look
+  much like its parent, so few words are twice as likely in the leader. Add one handbag to 750
+  examples of ten kinds of clothing, and nothing is suggested at all, though chapter 61 has 99.9%.
+  Tipping words could be judged against the likeliest rival that has enough examples.
+- **Should a code that fails its own tests be withheld?** A threshold is for a whole depth. If all 9
+  tested sweaters have moved to another heading and 180 other tests are right, "sweater" still gets
+  the old one at 97.8%. Judging each branch too would need more tests.
+- **Should "non-" and percentages count?** Today "non-leather handbag" gets handbags of leather, and
+  "80% cotton 20% polyester" is the same description as "20% cotton 80% polyester". Keeping them
+  with their words would change what's learned.
+- **Is there a longest code?** Any length is accepted, and memory grows with its square: one cell of
+  40,000 digits takes 1.2 GB. A limit would refuse that file.
 - **Is "XK-200" a part number?** The rule is that a part number is a word with a digit in it. But a
   hyphen or a space leaves the unknown word "xk", so "sweater XK-200" gets only alternatives, while
   "sweater XK200" gets a suggestion. Joining the two would change the words that are learned, and so

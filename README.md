@@ -46,9 +46,10 @@ threshold. *Right* is a share of those that passed, and *Coverage* is their shar
 | `--min-examples N` | the fewest training examples that a chosen branch may have, 5 by default |
 | `--test-from DATE` | the first day to test with. By default the last quarter of the examples is tested |
 
-It exits with 1 for a mistake in the data, and with 2 for a wrong option or a file that can't be
-read. It saves nothing and learns afresh on each run, so it's never behind the list. That takes about
-a second for 100,000 different shipments, or 11 seconds and 1.3 GB for a million.
+It exits with 1 for a mistake in the data, and with 2 for a wrong option, a file that can't be read
+or output that can't be written. It saves nothing and learns afresh on each run, so it's never behind
+the list. Depending on the machine, that takes a second or two for 100,000 different shipments, or
+10 to 30 seconds and 1.3 GB for a million.
 
 The thresholds are chosen on the tests that the report scores, so with few tests its figures are
 hopeful.
@@ -65,6 +66,9 @@ The rule has a limit both ways. A new brand beside a single telling word, as in 
 only alternatives. And unfamiliar goods with two telling words, such as "men's wool coat", can still
 get a wrong code, so a specialist still has the last word.
 
+A step that's marked "(the only branch used)" rests on the history, and on no word. If all the socks
+so far were cotton, "silk ankle socks" gets the code for cotton ones.
+
 ## What's proved
 
 The proofs begin with the examples and the list as they were read, and end with the suggestion before
@@ -73,6 +77,7 @@ it's printed. They cover every history and description, but only runs that don't
 **Learning**
 - The examples from the first test day on are the tests. Every other one is trained on, once, unless
   its description is tested. Learning is only refused with under two dates, or nothing on one side.
+- Without `--test-from`, at least twice as many examples come before the first test day as after it.
 - No description's words are in both training and testing, and every test example is dated later
   than every training example.
 - Each branch has counted exactly the training examples under it, and exactly their words. So a word
