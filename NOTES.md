@@ -12,15 +12,6 @@
 - **Should a code that fails its own tests be withheld?** A threshold is for a whole depth. If all 9
   tested sweaters have moved to another heading and 180 other tests are right, "sweater" still gets
   the old one at 97.8%. Judging each branch too would need more tests.
-- **Should "non-" and percentages count?** Today "non-leather handbag" gets handbags of leather, and
-  "80% cotton 20% polyester" is the same description as "20% cotton 80% polyester". Keeping them
-  with their words would change what's learned.
-- **Is there a longest code?** Any length is accepted, and memory grows with its square: one cell of
-  40,000 digits takes 1.2 GB. A limit would refuse that file.
-- **Is "XK-200" a part number?** The rule is that a part number is a word with a digit in it. But a
-  hyphen or a space leaves the unknown word "xk", so "sweater XK-200" gets only alternatives, while
-  "sweater XK200" gets a suggestion. Joining the two would change the words that are learned, and so
-  the probabilities, and would let "leather shoes-42" through.
 
 ## Rules that must always hold
 1. I'm never offered a code, or an alternative, that doesn't begin a code in my current list.
@@ -38,6 +29,11 @@
   or repeats. Bare numbers and English filler such as "of" aren't words. "T-shirt" and "men's" are
   one word each, with any kind of apostrophe, but "T shirt" is two. ™ and ® count as punctuation.
   Plurals are different words from their singulars.
+- A whole run of letters and digits, in pieces joined by single hyphens, is one word without the
+  hyphens if some piece has a digit from 0 to 9 and each piece without one has three letters at most.
+  So "XK-200" is "xk200", but "shoes-42", "XK-200-navy" and "XK 200" split, and "10-20" is no word.
+- The word "non" with a hyphen joins the next piece, as the T of "T-shirt" does. So "non-woven" is
+  "nonwoven", but "non leather" and "canon-lens" are two words each.
 - An example is a description with its code. It counts once however often it's shipped, and has the
   date of its first shipment. A row with no words is left out.
 - If a description is approved with a new code in the test period, it's tested and not trained on.
@@ -45,8 +41,8 @@
 - A day is never divided between training and testing. A history with nothing on one side is refused.
 - By default, the day on which the last quarter begins is tested. It's trained on if it's the first
   day, or if fewer than twice as many examples come before it as after it.
-- A code is pairs of digits, with any dots or spaces, but its first dot can't split a pair. A bad
-  code or date refuses the whole file.
+- A code is pairs of digits, 16 digits at most, with any dots or spaces, but its first dot can't
+  split a pair. A bad code or date refuses the whole file.
 - Other columns and blank rows are ignored. Semicolons, tabs or bars may separate the cells.
 - A retired or rare branch still competes. If it leads, the suggestion stops above it, and doesn't
   go to the runner-up. It's never an alternative.
