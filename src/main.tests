@@ -37,9 +37,11 @@ fn shipments() -> Text {
     + rows("2026-01-01", 6, "mobile phone", "8517.12")
 }
 
-fn with_tool(scene: fn()) {
-  scenarios.run(main, autostart: false, files: [("h", shipments()), ("c", code_list)], scene)
+fn with_files(past: Text, list: Text, scene: fn()) {
+  scenarios.run(main, autostart: false, files: [("h", past), ("c", list)], scene)
 }
+
+fn with_tool(scene: fn()) { with_files(shipments(), code_list, scene) }
 
 fn tariff(arguments: Str, input: Str = "") -> CommandResult {
   run_command("--history h --codes c {arguments}", input: input)
@@ -253,9 +255,7 @@ fn shop_history(products: [Product], trained_each: Int, tested_each: Int) -> Tex
 
 fn bags_and_clothes() -> Text { shop_history(Product.all, 16, 6) }
 
-fn with_shop(past: Text, scene: fn()) {
-  scenarios.run(main, autostart: false, files: [("h", past), ("c", shop_list)], scene)
-}
+fn with_shop(past: Text, scene: fn()) { with_files(past, shop_list, scene) }
 
 test "a familiar material doesn't classify unfamiliar goods" with scenarios {
   with_shop(bags_and_clothes(), () => {
@@ -472,5 +472,111 @@ test "a trained description isn't tested for being typed with other marks" with 
       "24  tested with, from that date on",
       " 1  left out as repeats of a description and its code",
     ]
+  })
+}
+
+// Each line has a description, its code, and how many of it are trained on and tested with.
+fn history_of(goods: [(Str, Str, Int, Int)]) -> Text {
+  var text = "date,description,code\n"
+  for (description, code, trained, tested) in goods {
+    text.add(rows("2026-01-05", trained, description, code))
+    text.add(rows("2026-09-01", tested, description, code))
+  }
+
+  text
+}
+
+const clothing_list = """
+  code,title
+  42,Leather and travel goods
+  4202.21,Handbags of leather
+  61,Knitted clothing
+  6101.20,
+  6103.32,
+  6104.42,
+  6105.10,
+  6106.10,
+  6107.11,
+  6108.31,
+  6109.10,
+  6110.20,
+  6115.95,
+  """
+
+test "one handbag among ten kinds of clothing doesn't stop their suggestions" with scenarios {
+  past = history_of([
+    ("coat", "6101.20", 6, 3),
+    ("jacket", "6103.32", 7, 3),
+    ("dress", "6104.42", 8, 3),
+    ("shirt", "6105.10", 9, 3),
+    ("blouse", "6106.10", 10, 3),
+    ("briefs", "6107.11", 11, 3),
+    ("nightdress", "6108.31", 12, 3),
+    ("T-shirt", "6109.10", 13, 3),
+    ("socks", "6115.95", 14, 3),
+    ("sweater", "6110.20", 6, 3),
+    ("ribbed sweater", "6110.20", 5, 0),
+    ("hooded sweater", "6110.20", 4, 0),
+    ("leather handbag", "4202.21", 1, 0),
+  ])
+  with_files(past, clothing_list, () => {
+    asked = "sweater 'Acme ribbed sweater' 'Acme hooded sweater' 'leather handbag'"
+    expect tariff("suggest {asked}").stdout == """
+      sweater
+        Suggestion    6110.20  89.3%
+        Tipped by     61       99.4%  sweater
+                      6110     89.3%  sweater
+                      6110.20  89.3%  (the only branch used)
+        Alternatives  6115      1.1%
+                      6109      1.1%
+                      6108      1.1%
+        Stops there, as the current list goes no deeper.
+
+      Acme ribbed sweater
+        Suggestion  6110.20  98.9%
+        Tipped by   61       99.5%  sweater, ribbed
+                    6110     98.9%  sweater, ribbed
+                    6110.20  98.9%  (the only branch used)
+        Stops there, as the current list goes no deeper.
+        Unknown words: acme
+
+      Acme hooded sweater
+        No suggestion, as only one word, sweater, points to 61, and an unknown word may name the goods.
+        Alternatives  61  99.5%  Knitted clothing
+        Unknown words: acme
+
+      leather handbag
+        No suggestion, as the likeliest branch, 42, has only 1 example.
+        Alternatives  61  8.2%  Knitted clothing
+
+
+      """
+  })
+}
+
+test "a word that the runner-up lacks doesn't tip if it's common in a third branch" with scenarios {
+  past = history_of([
+    ("cotton T-shirt", "6109.10", 83, 11),
+    ("wool sweater", "6110.11", 57, 11),
+    ("navy cotton T-shirt", "6109.10", 3, 0),
+    ("navy wool sweater", "6110.11", 2, 0),
+    ("grey cotton T-shirt", "6109.10", 3, 0),
+    ("grey wool sweater", "6110.11", 2, 0),
+    ("large leather handbag", "4202.21", 4, 0),
+    ("navy boots", "6403.99", 1, 0),
+    ("large wool sweater", "6110.11", 4, 0),
+  ])
+  with_shop(past, () => {
+    expect tariff("suggest 'large navy' 'large grey'").stdout == """
+      large navy
+        No suggestion, as no word sets the likeliest branch apart from the next.
+        Alternatives  61  71.6%  Knitted clothing
+
+      large grey
+        No suggestion, as 61 has 76.0724%, and the threshold is 95.0000%.
+        Alternatives  61  76.0%  Knitted clothing
+
+
+      """
   })
 }
