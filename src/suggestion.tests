@@ -1,5 +1,5 @@
 import ./codes
-import ./helpers { example, small_model }
+import ./helpers { example, small_model, variants }
 import ./threshold { Confidence }
 import ./words { words_of }
 
@@ -152,5 +152,29 @@ test "whatever the history, an unknown word takes away just the chapters that re
     expect found == Suggestion { ..plain, unknown_words: ["shoes"] }
   } else {
     expect found.steps.is_empty()
+  }
+}
+
+type Kinds = Int where 1 <= it <= 20
+type Enough = Int where 5 <= it <= 15
+type Few = Int where 1 <= it <= 6
+
+test "a few unrelated goods, at any fork, never cost familiar goods their code" (
+  kinds: Kinds,
+  each_kind: Enough,
+  unrelated: Few,
+) {
+  familiar = List.filled_by(kinds, at => ("kind{at}", "6101{at + 10}"))
+  other_code: Text = each("420221", "610210", "610199")
+  var list = codes.CodeList.new(), examples = variants(unrelated, "leather handbag", other_code)
+  list.add(other_code, "")
+  for (goods, code) in familiar {
+    list.add(code, "")
+    examples += variants(each_kind, goods, code)
+  }
+
+  model = Model.new(examples, list, 5)
+  for (goods, code) in familiar {
+    expect suggest(model, levels_at([0, 0, 0]), [goods]).code() == code
   }
 }
