@@ -5,10 +5,6 @@
   the sample data "socks" and even "silk ankle socks" get 6115.95, socks of cotton, at over 95%.
   Stopping at 6115 would be safer, but would also stop "cotton socks". A middle way is to stop only
   beside an unknown word, which would still let "socks" through.
-- **Should a rare runner-up be able to block a step?** A branch with one example is smoothed to look
-  much like its parent, so few words are twice as likely in the leader. Add one handbag to 750
-  examples of ten kinds of clothing, and nothing is suggested at all, though chapter 61 has 99.9%.
-  Tipping words could be judged against the likeliest rival that has enough examples.
 - **Should a code that fails its own tests be withheld?** A threshold is for a whole depth. If all 9
   tested sweaters have moved to another heading and 180 other tests are right, "sweater" still gets
   the old one at 97.8%. Judging each branch too would need more tests.
@@ -46,7 +42,11 @@
 - Other columns and blank rows are ignored. Semicolons, tabs or bars may separate the cells.
 - A retired or rare branch still competes. If it leads, the suggestion stops above it, and doesn't
   go to the runner-up. It's never an alternative.
-- A step needs a word that makes its branch twice as likely as the runner-up.
+- A step needs a tipping word, which is one that makes its branch twice as likely as the runner-up.
+  A word also tips if the runner-up never had it, at least `--min-examples` of the leader's examples
+  have it, and its share of those is at least twice its share in the fork's other branches together.
+  An example whose code ends at the fork is in none of its branches.
+- Tipping words of both kinds are ordered by how much likelier they make the leader than the runner-up.
 - If only one branch was ever used, it's taken without such a word. But if the list has others, a
   known word that was never seen in that branch stops the suggestion.
 - A description with more unknown words than known ones gets no suggestion, only alternatives.

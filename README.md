@@ -101,8 +101,10 @@ it's printed. They cover every history and description, but only runs that don't
 - A suggestion never stops early. It steps to the branch that's ranked first whenever that is
   current, has enough examples, meets the rules about words in NOTES.md and passes its threshold.
   The ranking and the confidences are only tested.
-- A step's tipping words are just the description's words that were seen under its branch, and whose
-  smoothed rate there is at least twice that in the branch that's ranked second.
+- A step's tipping words are just the description's words that were seen under its branch, and pass
+  one of two tests. Either the word's smoothed rate there is at least twice that in the branch that's
+  ranked second. Or that branch never had it, the minimum number of the step's examples do, and its
+  share of the step's examples is at least twice its share in the fork's other branches together.
 - A description with no word from the training examples gets no suggestion and no alternatives.
 - If a description has a word with no digit that no training example has, any suggestion's chapter
   rests on two different words of the description that training examples do have. Both are among

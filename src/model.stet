@@ -118,7 +118,7 @@ pub spec fn Model.has_enough_words(self, chapter: Step, words: [Text]) -> Bool {
 // Says that a word speaks for the leader. With no rival, any known word does.
 spec fn Model.favors(self, parent: Str, leader: Str, rival: Candidate?, word: Text) -> Bool {
   if rival is some(other) {
-    @tree.tips(parent, leader, other.prefix, word)
+    @tree.tips(parent, leader, other.prefix, word, @min_examples)
   } else {
     @tree.knows(word)
   }
@@ -163,7 +163,7 @@ pub fn Model.decide(self, parent: Str, candidates: [Candidate], words: [Text]) -
       step.tipping_words.has(word)
         == (words.has(word)
           and candidates.get(1) is some(rival)
-          and @tree.tips(parent, step.to.prefix, rival.prefix, word))
+          and @tree.tips(parent, step.to.prefix, rival.prefix, word, @min_examples))
     }
   }
 
@@ -181,7 +181,7 @@ pub fn Model.decide(self, parent: Str, candidates: [Candidate], words: [Text]) -
   var tipping_words = List<Text>()
   if candidates.get(1) is some(rival) {
     // Being the commoner branch isn't enough. Something in the description has to point there.
-    tipping_words = @tree.tipping_words(parent, leader.prefix, rival.prefix, words)
+    tipping_words = @tree.tipping_words(parent, leader.prefix, rival.prefix, words, @min_examples)
     if tipping_words.is_empty() { return :stop(:nothing_tips) }
   } else if @list.child_count(parent) > 1 {
     // With no rival, the model is certain of anything. If the list has branches that the importer

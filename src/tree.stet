@@ -11,7 +11,7 @@ import ./history { Example }
 const smoothing = 0.2
 
 // A word tips a decision if it makes the leader at least this many times likelier than its rival.
-const tipping_ratio = 2.0
+const tipping_ratio = 2
 
 type Branch {
   examples: Int = 0,
@@ -148,6 +148,10 @@ fn Tree.learn_at(edit self, prefix: Str, words: [Text]) {
 
 pub fn Tree.example_count(self, prefix: Str) -> Int { @branches.get(prefix)?.examples else 0 }
 
+fn Tree.word_count(self, prefix: Str, word: Str) -> Int {
+  @branches.get(prefix)?.word_counts.get(word) else 0
+}
+
 spec fn Tree.children(self, prefix: Str) -> [Text] { @branches.get(prefix)?.children else [] }
 
 pub spec fn Tree.child_count(self, prefix: Str) -> Int { @children(prefix).size }
@@ -206,26 +210,79 @@ spec fn Tree.chance(self, parent: Str, child: Str, word: Str) -> F64 {
   (F64(@sightings(child, word)) + 0.2) / (F64(@example_count(child)) + 0.2 / parent_rate)
 }
 
-// Says that a word was seen under `leader`, and makes it twice as likely as `rival`.
-pub spec fn Tree.tips(self, parent: Str, leader: Str, rival: Str, word: Str) -> Bool {
+// Says that a word's share of the examples under `leader` is at least twice its share of those
+// under the fork's other branches together. A code that ends at the fork is under none of them.
+spec fn Tree.has_twice_the_share(self, parent: Str, leader: Str, word: Str) -> Bool {
+  others = @children(parent).filter(child => child != leader)
+  @sightings(leader, word) * others.sum(other => @example_count(other))
+    >= 2 * others.sum(other => @sightings(other, word)) * @example_count(leader)
+}
+
+// Says that a word was seen under `leader`, and either makes it twice as likely as `rival`, or sets
+// it apart on plain counts.
+pub spec fn Tree.tips(
+  self,
+  parent: Str,
+  leader: Str,
+  rival: Str,
+  word: Str,
+  min_examples: Int,
+) -> Bool {
   opaque
 
-  @has_seen(leader, word) and @chance(parent, leader, word) / @chance(parent, rival, word) >= 2.0
+  by_counts = not @has_seen(rival, word)
+    and @sightings(leader, word) >= min_examples
+    and @has_twice_the_share(parent, leader, word)
+  @has_seen(leader, word)
+    and (@chance(parent, leader, word) / @chance(parent, rival, word) >= 2.0 or by_counts)
+}
+
+// Smoothing makes a small rival look like its parent, even in words that it never had. So those
+// are also judged on plain counts, against all of the leader's siblings.
+fn Tree.tips_by_counts(
+  self,
+  parent: Str,
+  leader: Str,
+  rival: Str,
+  word: Str,
+  min_examples: Int,
+) -> Bool {
+  claim result
+    == (not @has_seen(rival, word)
+      and @sightings(leader, word) >= min_examples
+      and @has_twice_the_share(parent, leader, word))
+
+  if @has_seen(rival, word) { return false }
+  seen = @word_count(leader, word)
+  if seen < min_examples { return false }
+  siblings = @branches[parent].children.filter(child => child != leader)
+  seen_elsewhere = siblings.sum(sibling => @word_count(sibling, word))
+  examples_elsewhere = siblings.sum(sibling => @example_count(sibling))
+  seen * examples_elsewhere >= tipping_ratio * seen_elsewhere * @example_count(leader)
 }
 
 // Returns the words that clearly favor `leader` over its sibling `rival`, strongest first.
-pub fn Tree.tipping_words(self, parent: Str, leader: Str, rival: Str, words: [Text]) -> List<Text> {
+pub fn Tree.tipping_words(
+  self,
+  parent: Str,
+  leader: Str,
+  rival: Str,
+  words: [Text],
+  min_examples: Int,
+) -> List<Text> {
   claim every word in result { words.has(word) and @has_seen(leader, word) }
-  claim every word in words { result.has(word) == @tips(parent, leader, rival, word) }
+  claim every word in words {
+    result.has(word) == @tips(parent, leader, rival, word, min_examples)
+  }
 
   var tipping = List<(F64, Text)>()
   for at, word in words {
     invariant every found in tipping {
-      words.has(found.1) and @tips(parent, leader, rival, found.1)
+      words.has(found.1) and @tips(parent, leader, rival, found.1, min_examples)
     }
 
     invariant every done in words[..at] {
-      if @tips(parent, leader, rival, done) {
+      if @tips(parent, leader, rival, done, min_examples) {
         any found in tipping { found.1 == done }
       }
     }
@@ -233,7 +290,9 @@ pub fn Tree.tipping_words(self, parent: Str, leader: Str, rival: Str, words: [Te
     if not @has_seen(leader, word) { continue }
     rate = @branches[parent].rate(word) else panic("a parent has its children's words")
     ratio = @branches[leader].likelihood(word, rate) / @branches[rival].likelihood(word, rate)
-    if ratio >= tipping_ratio { tipping.push((ratio, word)) }
+    if ratio >= F64(tipping_ratio) or @tips_by_counts(parent, leader, rival, word, min_examples) {
+      tipping.push((ratio, word))
+    }
   }
 
   tipping.sort_by(((ratio, _)) => -ratio)

@@ -1,4 +1,4 @@
-import ./helpers { example }
+import ./helpers { example, variants }
 import ./words { words_of }
 
 fn shirts() -> Tree {
@@ -24,10 +24,40 @@ test "a shared word, or one from another branch, leaves the odds as the history 
 }
 
 test "only words that set the leader apart tip a decision" {
-  expect shirts().tipping_words("6109", "610910", "610990", words_of("blue cotton shirt bolt"))
+  expect shirts().tipping_words("6109", "610910", "610990", words_of("blue cotton shirt bolt"), 5)
     == ["cotton"]
-  expect shirts().tipping_words("", "73", "61", words_of("steel bolt shirt")) == ["bolt", "steel"]
-  expect shirts().tipping_words("6109", "610910", "610990", ["shirt"]).is_empty()
+  expect shirts().tipping_words("", "73", "61", words_of("steel bolt shirt"), 5)
+    == ["bolt", "steel"]
+  expect shirts().tipping_words("6109", "610910", "610990", ["shirt"], 5).is_empty()
+}
+
+// A tenth of 0101 is red, and its rival 0102 is a single cap.
+fn red_tips_hats(others: [Example], min_examples: Int = 5) -> Bool {
+  tree = train(
+    variants(5, "red hat", "0101")
+      + variants(45, "hat", "0101")
+      + variants(1, "cap", "0102")
+      + others
+  )
+  tree.tipping_words("01", "0101", "0102", ["red"], min_examples) == ["red"]
+}
+
+test "on plain counts, a word needs enough of the leader's examples and none of the rival's" {
+  expect red_tips_hats([]) and not red_tips_hats([], min_examples: 6)
+  bolts = variants(40, "bolt", "0103")
+  expect red_tips_hats(bolts) and not red_tips_hats(bolts + variants(1, "red cap", "0102"))
+}
+
+test "exactly twice the share in the fork's other branches is enough" {
+  red_bolt = variants(1, "red bolt", "0103")
+  expect red_tips_hats(red_bolt + variants(18, "nut", "0104"))
+  expect not red_tips_hats(red_bolt + variants(17, "nut", "0104"))
+}
+
+test "a code that ends at the fork, or is outside it, isn't one of its other branches" {
+  code = each("01", "0201")
+  expect red_tips_hats(variants(9, "red bolt", code))
+  expect not red_tips_hats(variants(1, "red bolt", "0103") + variants(40, "nut", code))
 }
 
 test "a leaf, and the root of an empty tree, have nothing to rank" {
