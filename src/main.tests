@@ -580,3 +580,87 @@ test "a word that the runner-up lacks doesn't tip if it's common in a third bran
       """
   })
 }
+
+const list_with_coats = """
+  code,title
+  42,Leather and travel goods
+  4202.21,Handbags of leather
+  4202.22,Handbags of textile
+  61,Knitted clothing
+  6102.10,Coats of wool
+  6109.10,T-shirts of cotton
+  6109.90,Other T-shirts
+  6110.11,Sweaters of wool
+  """
+
+test "a heading whose tests all went elsewhere is withheld, and they aren't tried" with scenarios {
+  past = history_of([
+    ("leather handbag", "4202.21", 14, 7),
+    ("canvas handbag", "4202.22", 12, 7),
+    ("cotton T-shirt", "6109.10", 16, 31),
+    ("wool sweater", "6110.11", 18, 0),
+    ("wool sweater", "6102.10", 0, 5),
+  ])
+  with_files(past, list_with_coats, () => {
+    expect tariff("suggest --accuracy 90 'wool sweater' 'cotton T-shirt'").stdout == """
+      wool sweater
+        Suggestion    61    99.9%  Knitted clothing
+        Tipped by     61    99.9%  sweater, wool
+        Alternatives  6110  99.9%
+        Stops there, as 6110 was right in only 0 of its 5 tests.
+
+      cotton T-shirt
+        Suggestion  6109.10  99.9%  T-shirts of cotton
+        Tipped by   61       99.9%  cotton, tshirt
+                    6109     99.9%  cotton, tshirt
+                    6109.10  99.9%  (the only branch used)
+        Stops there, as the current list goes no deeper.
+
+
+      """
+    expect tariff("report --accuracy 90").stdout == """
+      Shipments:
+      60  trained on, from before 2026-09-01
+      50  tested with, from that date on
+
+      Digits  Tried  Threshold  Passed   Right  Coverage
+           2     50   90.0000%      50  100.0%    100.0%
+           4     45   90.0000%      45  100.0%     90.0%
+           6     45   90.0000%      45  100.0%     90.0%
+
+      Suggestions can go as deep as 6 digits.
+      A depth needs 20 tests to pass, with 90% right.
+      Withheld: 6110 was right in only 0 of its 5 tests.
+
+      """
+  })
+}
+
+test "2 right of 5 withholds a branch, but 3 of 6 or 0 of 4 doesn't" with scenarios {
+  past = history_of([
+    ("leather handbag", "4202.21", 14, 3),
+    ("leather handbag", "4202.22", 0, 3),
+    ("canvas handbag", "4202.22", 12, 0),
+    ("canvas handbag", "4202.21", 0, 4),
+    ("cotton T-shirt", "6109.10", 16, 31),
+    ("wool sweater", "6110.11", 18, 2),
+    ("wool sweater", "6102.10", 0, 3),
+  ])
+  with_files(past, list_with_coats, () => {
+    expect tariff("report --accuracy 80").stdout == """
+      Shipments:
+      60  trained on, from before 2026-09-01
+      46  tested with, from that date on
+
+      Digits  Tried  Threshold  Passed   Right  Coverage
+           2     46   80.0000%      46  100.0%    100.0%
+           4     41   80.0000%      41  100.0%     89.1%
+           6     41   99.9666%      31  100.0%     67.3%
+
+      Suggestions can go as deep as 6 digits.
+      A depth needs 20 tests to pass, with 80% right.
+      Withheld: 6110 was right in only 2 of its 5 tests.
+
+      """
+  })
+}
