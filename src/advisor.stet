@@ -102,6 +102,11 @@ pub fn Advisor.suggest(self, description: Str) -> Suggestion {
       and step.to.confidence >= lowest
   }
 
+  // The steps are a chain, so this also rules out any code below a branch that fails its tests.
+  claim every depth, step in result.steps {
+    not calibration.fails_its_tests(@model, @levels[..depth], @examples.testing, step.to.prefix)
+  }
+
   claim if every word in words_of(description) {
     every example in @examples.training { not example.words.has(word) }
   } {

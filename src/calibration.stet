@@ -99,13 +99,38 @@ pub spec fn destination(model: Model, levels: [Level], words: [Text]) -> Candida
   if deepest.trusts(step.to) { step.to } else { none }
 }
 
-// Returns how a test example does at the depth below these levels, if it's tried there. It isn't
-// once the steps have reached the whole of its approved code.
-pub spec fn outcome_below(model: Model, above: [Level], example: Example) -> Outcome? {
+// Returns the branch that a test example would be tried on, at the depth below these levels.
+// There's none once the steps have reached the whole of its approved code.
+pub spec fn branch_below(model: Model, above: [Level], example: Example) -> Candidate? {
   from = try destination(model, above, example.words)
   if is_under(from.prefix, example.code) { return none }
-  step = try model.step_from(from, example.words)
-  Outcome { confidence: step.to.confidence, is_right: example.code.starts_with(step.to.prefix) }
+  model.step_from(from, example.words)?.to
+}
+
+// Counts the tests that would be tried on a branch, and those of them that were approved under it.
+pub spec fn tests_on(model: Model, above: [Level], testing: [Example], prefix: Text) -> (Int, Int) {
+  tests = testing.count(example => branch_below(model, above, example)?.prefix == prefix)
+  right = testing.count(example => {
+    branch_below(model, above, example)?.prefix == prefix and example.code.starts_with(prefix)
+  })
+
+  (tests, right)
+}
+
+pub spec fn fails_its_tests(
+  model: Model,
+  above: [Level],
+  testing: [Example],
+  prefix: Text,
+) -> Bool {
+  (tests, right) = tests_on(model, above, testing, prefix)
+  tests >= 5 and 2 * right < tests
+}
+
+// Returns how a test example does at the depth below these levels, if it's tried there.
+pub spec fn outcome_below(model: Model, above: [Level], example: Example) -> Outcome? {
+  to = try branch_below(model, above, example)
+  Outcome { confidence: to.confidence, is_right: example.code.starts_with(to.prefix) }
 }
 
 pub spec fn outcomes_below(model: Model, above: [Level], testing: [Example]) -> [Outcome] {
