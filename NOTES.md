@@ -5,9 +5,6 @@
   the sample data "socks" and even "silk ankle socks" get 6115.95, socks of cotton, at over 95%.
   Stopping at 6115 would be safer, but would also stop "cotton socks". A middle way is to stop only
   beside an unknown word, which would still let "socks" through.
-- **Should a code that fails its own tests be withheld?** A threshold is for a whole depth. If all 9
-  tested sweaters have moved to another heading and 180 other tests are right, "sweater" still gets
-  the old one at 97.8%. Judging each branch too would need more tests.
 
 ## Rules that must always hold
 1. I'm never offered a code, or an alternative, that doesn't begin a code in my current list.
@@ -19,6 +16,7 @@
 7. If my description has an unknown word that isn't a part number, I never get a suggestion whose
    chapter rests on one word.
 8. Thresholds are set on the same decisions that my suggestions are made by.
+9. I'm never suggested a withheld branch, or a code below one.
 
 ## Other rules
 - Descriptions are identical if they have the same words, whatever their case, order, punctuation
@@ -51,8 +49,14 @@
   known word that was never seen in that branch stops the suggestion.
 - A description with more unknown words than known ones gets no suggestion, only alternatives.
   Unknown words with a digit from 0 to 9, such as part numbers, don't count.
-- That a chapter rests on one word is the reason given only if no other applies, apart from the two
-  about its threshold, which come last.
+- At each depth, before its threshold is chosen, a branch is withheld if at least 5 tests would be
+  tried on it, and fewer than half of those are right. They aren't tried, at that depth or deeper.
+- A suggestion stops above a withheld branch, and doesn't go to the runner-up. The branch can still
+  be an alternative.
+- The report ends with the withheld branches, in tariff order. A depth where no test is tried has no
+  row, even if that's because its branches were withheld.
+- The last reasons to be judged are, in order, that a chapter rests on one word, that a branch is
+  withheld, and the two about thresholds.
 - A confidence is in the whole prefix. There are up to 3 alternatives, each of 0.1% or more, and up
   to 3 tipping words for each step.
 - A threshold is above 50%, and is lowered only past tests that meet the accuracy on their own. If

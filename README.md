@@ -38,6 +38,10 @@ standard input, and `--csv` prints a row for each, for a spreadsheet.
 *Tried* counts the tests that the model could take to that depth, and *Passed* those that met the
 threshold. *Right* is a share of those that passed, and *Coverage* is their share of all the tests.
 
+A branch is *withheld* if at least 5 tests would be tried on it, and fewer than half of those are
+right. Suggestions stop above it, its tests aren't counted as tried, and the report ends with a line
+such as `Withheld: 6110 was right in only 0 of its 5 tests.`
+
 | Option | What it is |
 |-|-|
 | `--history FILE` | UTF-8 CSV with the columns `date` (as 2026-03-31), `description` and `code` |
@@ -85,9 +89,12 @@ it's printed. They cover every history and description, but only runs that don't
 - The branches that compete at a fork are just those directly below it that have a training example.
 
 **Thresholds**
+- A branch is withheld just if at least 5 tests would be tried on it and fewer than half of those are
+  right, and the counts that are kept for it are those.
 - A depth's outcomes are the steps that suggestions would try there for the test examples, one for
   each, and right just when the approved code begins with that prefix. A test is only left out if
-  its suggestion stops on the way, or has already reached the whole of its approved code.
+  its suggestion stops on the way, has already reached the whole of its approved code, or would step
+  to a withheld branch.
 - A depth's threshold is above 50%, enough of its outcomes pass it, and the required share of those
   is right. A depth only goes without one if no threshold would do.
 - If any suggestion goes to a depth, then so do the suggestions for at least 20 test examples, and
@@ -98,9 +105,10 @@ it's printed. They cover every history and description, but only runs that don't
   of training examples under it.
 - The steps begin with a chapter, and each adds two digits to the one before. Each meets the
   threshold that was set for its number of digits.
+- No suggestion is a withheld branch, or a code below one.
 - A suggestion never stops early. It steps to the branch that's ranked first whenever that is
-  current, has enough examples, meets the rules about words in NOTES.md and passes its threshold.
-  The ranking and the confidences are only tested.
+  current, has enough examples, meets the rules about words in NOTES.md, isn't withheld and passes
+  its threshold. The ranking and the confidences are only tested.
 - A step's tipping words are just the description's words that were seen under its branch, and pass
   one of two tests. Either the word's smoothed rate there is at least twice that in the branch that's
   ranked second. Or that branch never had it, the minimum number of the step's examples do, and its

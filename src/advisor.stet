@@ -2,7 +2,7 @@
 part proofs/advisor
 
 import time { Date }
-import ./calibration { Level, destination }
+import ./calibration { Level, are_mostly_wrong, destination, tests_on }
 import ./codes { CodeList, is_under }
 import ./history { Example }
 import ./model { MinExamples, Model, Step }
@@ -104,7 +104,7 @@ pub fn Advisor.suggest(self, description: Str) -> Suggestion {
 
   // The steps are a chain, so this also rules out any code below a branch that fails its tests.
   claim every depth, step in result.steps {
-    not calibration.fails_its_tests(@model, @levels[..depth], @examples.testing, step.to.prefix)
+    not are_mostly_wrong(tests_on(@model, @levels[..depth], @examples.testing, step.to.prefix))
   }
 
   claim if every word in words_of(description) {

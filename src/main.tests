@@ -664,3 +664,58 @@ test "2 right of 5 withholds a branch, but 3 of 6 or 0 of 4 doesn't" with scenar
       """
   })
 }
+
+test "withheld branches are reported in tariff order, whatever their depths" with scenarios {
+  past = history_of([
+    ("boots", "6403.99", 9, 1),
+    ("boots", "6110.11", 0, 6),
+    ("wool sweater", "6110.11", 18, 0),
+    ("wool sweater", "6109.10", 0, 5),
+    ("canvas handbag", "4202.22", 12, 0),
+    ("canvas handbag", "4202.21", 0, 8),
+    ("leather handbag", "4202.21", 14, 0),
+    ("cotton T-shirt", "6109.10", 16, 30),
+  ])
+  with_shop(past, () => {
+    expect tariff("report").stdout.lines().last_items(4) == [
+      "A depth needs 20 tests to pass, with 95% right.",
+      "Withheld: 4202.22 was right in only 0 of its 8 tests.",
+      "Withheld: 6110 was right in only 0 of its 5 tests.",
+      "Withheld: 64 was right in only 1 of its 7 tests.",
+    ]
+    printed = csv.rows(tariff("suggest --csv boots 'Acme boots' 'canvas handbag'").stdout, ',')
+    expect printed[1..].map(row => "{row[1]}|{row[6]}") == [
+      "|64 was right in only 1 of its 7 tests",
+      "|only one word, boots, points to 64, and an unknown word may name the goods",
+      "4202|4202.22 was right in only 0 of its 8 tests",
+    ]
+  })
+}
+
+test "a depth whose only tested branch is withheld has no row, but still names it" with scenarios {
+  past = history_of([
+    ("cotton T-shirt", "6109.10", 40, 0),
+    ("wool sweater", "6110.11", 40, 0),
+    ("wool sweater", "6109.10", 0, 20),
+  ])
+  with_shop(past, () => {
+    expect tariff("report").stdout == """
+      Shipments:
+      80  trained on, from before 2026-09-01
+      20  tested with, from that date on
+
+      Digits  Tried  Threshold  Passed   Right  Coverage
+           2     20   95.0000%      20  100.0%    100.0%
+
+      Suggestions can go as deep as 2 digits.
+      A depth needs 20 tests to pass, with 95% right.
+      Withheld: 6110 was right in only 0 of its 20 tests.
+
+      """
+    printed = csv.rows(tariff("suggest --csv sweater T-shirt").stdout, ',')
+    expect printed[1..].map(row => "{row[1]}|{row[6]}") == [
+      "61|6110 was right in only 0 of its 20 tests",
+      "61|testing hasn't shown that 4 digits can be trusted",
+    ]
+  })
+}

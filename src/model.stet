@@ -2,6 +2,7 @@
 // take their steps here, so the thresholds are measured on the decisions that they'll be used on.
 import ./codes { CodeList }
 import ./history { Example }
+import ./score { Score }
 import ./threshold { Confidence, certain }
 import ./tree { Tree }
 
@@ -39,6 +40,7 @@ pub type Stop =
   | nothing_tips
   | stray_words(prefix: Text, words: List<Text>)
   | only_one_word(prefix: Text, word: Text)
+  | withheld(prefix: Text, Score)
   | no_threshold(digits: Int)
   | below_threshold(Candidate, Confidence)
 

@@ -39,11 +39,22 @@ fn counts(history: History, advisor: Advisor) -> Text {
   unicode.format_table(rows.map(((count, label)) => [count.with_commas(), label]), [:right])
 }
 
+fn withheld_lines(levels: [Level]) -> Text {
+  levels
+    .flat_map(level => level.withheld.entry_list())
+    .sorted_by(branch => branch.key[..])
+    .map(branch => "Withheld: {branch.value.explain(branch.key)}.\n")
+    .join("")
+}
+
 pub fn text(history: History, advisor: Advisor, accuracy: Accuracy) -> Text {
   var output = "Shipments:\n{counts(history, advisor)}\n"
-  if not advisor.levels.is_empty() {
+
+  // The last level has no outcomes if all of its branches were withheld.
+  tried = advisor.levels.filter(level => not level.outcomes.is_empty())
+  if not tried.is_empty() {
     var rows: List<List<Text>> = [["Digits", "Tried", "Threshold", "Passed", "Right", "Coverage"]]
-    for level in advisor.levels { rows.push(level_row(level, advisor.examples.testing.size)) }
+    for level in tried { rows.push(level_row(level, advisor.examples.testing.size)) }
     output.add(unicode.format_table(rows, List.filled(6, unicode.Align.right)) + "\n")
   }
 
@@ -55,4 +66,5 @@ pub fn text(history: History, advisor: Advisor, accuracy: Accuracy) -> Text {
 
   output
     + "A depth needs {threshold.tests_needed(accuracy)} tests to pass, with {accuracy}% right.\n"
+    + withheld_lines(advisor.levels)
 }

@@ -18,6 +18,10 @@ pub data Suggestion {
 
 // Returns the reason that testing doesn't back a step to this candidate.
 fn doubt(levels: [Level], depth: Size, candidate: Candidate) -> Stop? {
+  if levels.get(depth)?.withheld.get(candidate.prefix) is some(score) {
+    return :withheld(candidate.prefix, score)
+  }
+
   lowest = levels.get(depth)?.threshold else return :no_threshold(candidate.prefix.size)
   if candidate.confidence < lowest { :below_threshold(candidate, lowest) } else { none }
 }
@@ -50,6 +54,7 @@ pub fn suggest(model: Model, levels: [Level], words: [Text]) -> Suggestion {
     depth < levels.size and levels[depth].threshold is some(lowest) and step.to.confidence >= lowest
   }
 
+  claim every depth, step in result.steps { not levels[depth].withheld.has(step.to.prefix) }
   claim if not words.any(word => model.tree.knows(word)) {
     result.steps.is_empty() and result.alternatives.is_empty()
   }

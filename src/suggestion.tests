@@ -1,5 +1,6 @@
 import ./codes
 import ./helpers { example, small_model, variants }
+import ./score { Score }
 import ./threshold { Confidence }
 import ./words { words_of }
 
@@ -45,6 +46,15 @@ test "a depth with no threshold isn't reached" {
   expect ask("cotton tshirt", [600_000, none]).stop == :no_threshold(4)
   expect ask("cotton tshirt", [600_000]).stop == :no_threshold(4)
   expect ask("cotton tshirt", []).code() == ""
+}
+
+test "that a branch is withheld is the reason, even if it's below the threshold" {
+  failed = Score { tests: 5, right: 2 }
+  var levels = levels_at([600_000, 1_000_000])
+  levels[1].withheld["6109"] = failed
+  found = suggest(small_model(), levels, ["cotton", "tshirt"])
+  expect found.code() == "61" and found.stop == :withheld("6109", failed)
+  expect found.others() == ["6109", "6110"]
 }
 
 test "a retired or a rare branch isn't even an alternative" {

@@ -28,7 +28,12 @@ proof fn verdicts_are_outcomes(learned: Advisor, testing: [Example], depth: Size
     suggestion.suggest(learned.model, learned.levels, example.words) returns _
   }
 
-  spec outcomes = calibration.outcomes_below(learned.model, learned.levels[..depth], testing)
+  spec outcomes = calibration.outcomes_below(
+    learned.model,
+    learned.levels[..depth],
+    learned.levels[depth].withheld,
+    testing,
+  )
   claim outcomes.count(outcome => outcome.confidence >= lowest)
     == testing.count(example => learned.verdict_on(example, depth) is not none)
   claim outcomes.count(outcome => outcome.confidence >= lowest and outcome.is_right)
@@ -46,7 +51,12 @@ proof fn verdict_is_outcome(learned: Advisor, example: Example, depth: Size, low
     and set == lowest
   require suggestion.suggest(learned.model, learned.levels, example.words) returns _
 
-  spec tried = calibration.outcome_below(learned.model, learned.levels[..depth], example)
+  spec tried = calibration.outcome_below(
+    learned.model,
+    learned.levels[..depth],
+    learned.levels[depth].withheld,
+    example,
+  )
   claim learned.verdict_on(example, depth)
     == if tried is some(outcome) and outcome.confidence >= lowest { outcome.is_right } else { none }
 }

@@ -17,23 +17,61 @@ spec fn trials_below(model: Model, above: [Level], testing: [Example]) -> [Trial
   trials_past(model, above, testing).filter_map(trial => trial.after_step(model))
 }
 
-proof fn outcomes_of_trials(model: Model, above: [Level], testing: [Example]) {
-  claim trials_below(model, above, testing).map(trial => trial.outcome())
-    == outcomes_below(model, above, testing)
+spec fn trials_kept(
+  model: Model,
+  above: [Level],
+  withheld: Map<Text, Score>,
+  testing: [Example],
+) -> [Trial] {
+  trials_below(model, above, testing).filter(trial => not withheld.has(trial.reached.prefix))
+}
+
+spec fn trials_on(trials: [Trial], prefix: Text) -> (Int, Int) {
+  tests = trials.count(trial => trial.reached.prefix == prefix)
+  right =
+    trials.count(trial => trial.reached.prefix == prefix and trial.example.code.starts_with(prefix))
+  (tests, right)
+}
+
+proof fn no_trial_is_lost(model: Model, above: [Level], testing: [Example]) {
+  claim trials_below(model, above, testing).is_empty()
+    == every example in testing { branch_below(model, above, example) is none }
+
+  if testing.size > 0 { no_trial_is_lost(model, above, testing[..testing.size - 1]) }
+}
+
+proof fn trials_on_branch(model: Model, above: [Level], testing: [Example], prefix: Text) {
+  claim trials_on(trials_below(model, above, testing), prefix)
+    == tests_on(model, above, testing, prefix)
 
   if testing.size > 0 {
-    outcomes_of_trials(model, above, testing[..testing.size - 1])
+    trials_on_branch(model, above, testing[..testing.size - 1], prefix)
+  }
+}
+
+proof fn outcomes_of_trials(
+  model: Model,
+  above: [Level],
+  withheld: Map<Text, Score>,
+  testing: [Example],
+) {
+  claim trials_kept(model, above, withheld, testing).map(trial => trial.outcome())
+    == outcomes_below(model, above, withheld, testing)
+
+  if testing.size > 0 {
+    outcomes_of_trials(model, above, withheld, testing[..testing.size - 1])
   }
 }
 
 proof fn trials_that_pass(model: Model, above: [Level], level: Level, testing: [Example]) {
-  claim trials_below(model, above, testing).filter(trial => level.trusts(trial.reached))
+  claim trials_kept(model, above, level.withheld, testing)
+      .filter(trial => level.trusts(trial.reached))
     == trials_past(model, above + [level], testing)
 
   if testing.last() is some(last) {
     earlier = testing[..testing.size - 1]
     trials_that_pass(model, above, level, earlier)
-    prove (above + [level])[..above.size] == above
+    prove identical((above + [level])[..above.size], above)
     tried = if trial_past(model, above, last) is some(trial) {
       trial.after_step(model)
     } else {
