@@ -719,3 +719,68 @@ test "a depth whose only tested branch is withheld has no row, but still names i
     ]
   })
 }
+
+const list_with_socks = """
+  code,title
+  42,Leather and travel goods
+  4202.21,Handbags of leather
+  4202.22,Handbags of textile
+  61,Knitted clothing
+  6110.11,Sweaters of wool
+  6115,Socks and hosiery
+  6115.95,Socks of cotton
+  6115.99,Other socks
+  """
+
+fn bags_and_socks() -> Text {
+  history_of([
+    ("leather handbag", "4202.21", 14, 5),
+    ("canvas handbag", "4202.22", 7, 5),
+    ("nonwoven handbag", "4202.22", 8, 5),
+    ("cotton ankle socks", "6115.95", 16, 5),
+    ("wool sweater", "6110.11", 17, 5),
+    ("zip wool sweater", "6110.11", 1, 0),
+  ])
+}
+
+test "an unknown word stops the step to the only branch used, if the list has others"
+    with scenarios {
+  with_files(bags_and_socks(), list_with_socks, () => {
+    asked = "'silk ankle socks' 'zip silk ankle socks' 'ankle socks XK200' 'Acme wool sweater'"
+    expect tariff("suggest {asked}").stdout == """
+      silk ankle socks
+        Suggestion    6115     99.9%  Socks and hosiery
+        Tipped by     61       99.9%  ankle, socks
+                      6115     99.9%  ankle, socks
+        Alternatives  6115.95  99.9%  Socks of cotton
+        Stops there, as only 6115.95 has been used here, and never with: silk.
+        Unknown words: silk
+
+      zip silk ankle socks
+        Suggestion    6115     99.9%  Socks and hosiery
+        Tipped by     61       99.9%  ankle, socks, zip
+                      6115     99.9%  ankle, socks
+        Alternatives  6115.95  99.9%  Socks of cotton
+        Stops there, as only 6115.95 has been used here, and never with: silk, zip.
+        Unknown words: silk
+
+      ankle socks XK200
+        Suggestion  6115.95  99.9%  Socks of cotton
+        Tipped by   61       99.9%  ankle, socks
+                    6115     99.9%  ankle, socks
+                    6115.95  99.9%  (the only branch used)
+        Stops there, as the current list goes no deeper.
+        Unknown words: xk200
+
+      Acme wool sweater
+        Suggestion  6110.11  99.9%  Sweaters of wool
+        Tipped by   61       99.9%  sweater, wool
+                    6110     99.9%  sweater, wool
+                    6110.11  99.9%  (the only branch used)
+        Stops there, as the current list goes no deeper.
+        Unknown words: acme
+
+
+      """
+  })
+}
