@@ -125,6 +125,16 @@ pub fn Advisor.suggest(self, description: Str) -> Suggestion {
     }
   }
 
+  // Such a word may also mean a branch that was never used, so beside one, habit decides no step
+  // below the chapter.
+  claim if any word in words_of(description) {
+    not @was_trained_on(word) and not word.chars.any(c => c.is_digit())
+  } {
+    every depth in 1..result.steps.size {
+      not @model.is_by_habit(result.steps[depth - 1].to.prefix, result.steps[depth])
+    }
+  }
+
   suggestion.suggest(@model, @levels, words_of(description))
 }
 

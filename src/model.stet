@@ -117,6 +117,12 @@ pub spec fn Model.has_enough_words(self, chapter: Step, words: [Text]) -> Bool {
   }
 }
 
+// Says that a step picked one of several listed branches, though no word tipped it.
+pub spec fn Model.is_by_habit(self, parent: Str, step: Step) -> Bool {
+  step.tipping_words.is_empty()
+    and any other: Text { other != step.to.prefix and @list.has_child(parent, other) }
+}
+
 // Says that a word speaks for the leader. With no rival, any known word does.
 spec fn Model.favors(self, parent: Str, leader: Str, rival: Candidate?, word: Text) -> Bool {
   if rival is some(other) {
