@@ -1,10 +1,7 @@
 # Notes
 
 ## Open questions
-- **Should the only branch ever used need a word, if the list has others?** Today it doesn't, so with
-  the sample data "socks" and even "silk ankle socks" get 6115.95, socks of cotton, at over 95%.
-  Stopping at 6115 would be safer, but would also stop "cotton socks". A middle way is to stop only
-  beside an unknown word, which would still let "socks" through.
+There are none.
 
 ## Rules that must always hold
 1. I'm never offered a code, or an alternative, that doesn't begin a code in my current list.
@@ -17,6 +14,8 @@
    chapter rests on one word.
 8. Thresholds are set on the same decisions that my suggestions are made by.
 9. I'm never suggested a withheld branch, or a code below one.
+10. If my description has an unknown word that isn't a part number, no step below the chapter picks
+    one of several listed branches just because it's the only one that I've used.
 
 ## Other rules
 - Descriptions are identical if they have the same words, whatever their case, order, punctuation
@@ -46,7 +45,8 @@
   An example whose code ends at the fork is in none of its branches.
 - Tipping words of both kinds are ordered by how much likelier they make the leader than the runner-up.
 - If only one branch was ever used, it's taken without such a word. But if the list has others, a
-  known word that was never seen in that branch stops the suggestion.
+  known word that was never seen in that branch stops the suggestion. Below the chapter, so does an
+  unknown word with no digit. The reason lists both kinds together, sorted.
 - A description with more unknown words than known ones gets no suggestion, only alternatives.
   Unknown words with a digit from 0 to 9, such as part numbers, don't count.
 - At each depth, before its threshold is chosen, a branch is withheld if at least 5 tests would be

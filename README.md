@@ -71,7 +71,8 @@ only alternatives. And unfamiliar goods with two telling words, such as "men's w
 get a wrong code, so a specialist still has the last word.
 
 A step that's marked "(the only branch used)" rests on the history, and on no word. If all the socks
-so far were cotton, "silk ankle socks" gets the code for cotton ones.
+so far were cotton, "socks" gets the code for cotton ones. But below the chapter, if the list has
+other branches, an unknown word with no digit stops that step. So "silk ankle socks" stops at 6115.
 
 ## What's proved
 
@@ -117,6 +118,8 @@ it's printed. They cover every history and description, but only runs that don't
 - If a description has a word with no digit that no training example has, any suggestion's chapter
   rests on two different words of the description that training examples do have. Both are among
   that step's tipping words, unless training has only one chapter.
+- Beside such a word, each step below the chapter either has a tipping word, or goes to the only
+  branch that the list has there.
 
 ## What's only tested
 

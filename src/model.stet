@@ -123,6 +123,11 @@ pub spec fn Model.is_by_habit(self, parent: Str, step: Step) -> Bool {
     and any other: Text { other != step.to.prefix and @list.has_child(parent, other) }
 }
 
+// What every step below the chapter has to satisfy.
+pub spec fn Model.heeds_unknown_words(self, parent: Str, step: Step, words: [Text]) -> Bool {
+  not words.any(word => @may_name_new_goods(word)) or not @is_by_habit(parent, step)
+}
+
 // Says that a word speaks for the leader. With no rival, any known word does.
 spec fn Model.favors(self, parent: Str, leader: Str, rival: Candidate?, word: Text) -> Bool {
   if rival is some(other) {
@@ -145,9 +150,10 @@ spec fn Model.supports(self, parent: Str, leader: Str, rival: Candidate?, words:
     }
   }
 
+  has_stray_word = any word in words { @tree.knows(word) and not @tree.has_seen(leader, word) }
   may_be_unused_branch = rival is none
     and (any other: Text { other != leader and @list.has_child(parent, other) })
-    and any word in words { @tree.knows(word) and not @tree.has_seen(leader, word) }
+    and (has_stray_word or (parent != "" and unknown > 0))
 
   @is_fit_to_offer(leader)
     and has_one_word
@@ -164,6 +170,10 @@ pub fn Model.decide(self, parent: Str, candidates: [Candidate], words: [Text]) -
   claim if not words.any(word => @tree.knows(word)) { result is :stop(:no_known_words) }
   claim if result is :go(step) and parent == "" and candidates.size == @tree.child_count("") {
     @has_enough_words(step, words)
+  }
+
+  claim if result is :go(step) and parent != "" and codes.is_child(step.to.prefix, parent) {
+    @heeds_unknown_words(parent, step, words)
   }
 
   claim if result is :go(step) {
@@ -193,8 +203,13 @@ pub fn Model.decide(self, parent: Str, candidates: [Candidate], words: [Text]) -
     if tipping_words.is_empty() { return :stop(:nothing_tips) }
   } else if @list.child_count(parent) > 1 {
     // With no rival, the model is certain of anything. If the list has branches that the importer
-    // has never used, a word from elsewhere in the history may mean that these goods are the first.
-    strays = words.filter(word => @tree.knows(word) and not @tree.has_seen(leader.prefix, word))
+    // has never used, a word that's new here may mean that these goods are the first. The chapter
+    // has its own rule for unknown words, below.
+    strays = words.filter(word => {
+      (@tree.knows(word) and not @tree.has_seen(leader.prefix, word))
+        or (not parent.is_empty() and @may_name_new_goods(word))
+    })
+
     if not strays.is_empty() { return :stop(:stray_words(leader.prefix, strays)) }
   }
 

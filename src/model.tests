@@ -28,9 +28,10 @@ test "the goods of a retired code aren't pushed into its sibling" {
 }
 
 test "the only branch ever used is taken, unless a stray word could mean another in the list" {
-  expect goes("7318", "shiny steel bolt") == ("731815", [])
+  expect goes("7318", each("bolt", "steel bolt xk200")) == ("731815", [])
+  expect decision("7318", "shiny steel bolt") == :stop(:stray_words("731815", ["shiny"]))
   expect decision("7318", "nylon bolt") == :stop(:stray_words("731815", ["nylon"]))
-  expect goes("731815", "nylon bolt") == ("73181500", [])
+  expect goes("731815", each("nylon bolt", "shiny steel bolt")) == ("73181500", [])
 }
 
 test "a step goes no deeper than the list or the history" {

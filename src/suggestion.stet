@@ -60,6 +60,9 @@ pub fn suggest(model: Model, levels: [Level], words: [Text]) -> Suggestion {
   }
 
   claim if result.steps.first() is some(chapter) { model.has_enough_words(chapter, words) }
+  claim every depth in 1..result.steps.size {
+    model.heeds_unknown_words(result.steps[depth - 1].to.prefix, result.steps[depth], words)
+  }
 
   unknown_words = words.filter(word => not model.tree.knows(word))
   var steps = List<Step>(), others = List<Candidate>(), reached = root()
@@ -76,6 +79,10 @@ pub fn suggest(model: Model, levels: [Level], words: [Text]) -> Suggestion {
       model.has_enough_words(chapter, words)
     } else {
       reached.prefix == ""
+    }
+
+    invariant every depth in 1..steps.size {
+      model.heeds_unknown_words(steps[depth - 1].to.prefix, steps[depth], words)
     }
 
     candidates = model.candidates(reached, words)

@@ -136,7 +136,7 @@ test "whatever the history, what's offered is listed and has enough examples" (
   }
 }
 
-test "whatever the history, an unknown word takes away just the chapters that rest on one word" (
+test "whatever the history, an unknown word takes away just one-word chapters and steps by habit" (
   rows: List<(List<Word>, Code)>,
   asked: List<Word>,
 ) {
@@ -158,10 +158,24 @@ test "whatever the history, an unknown word takes away just the chapters that re
   }
 
   found = suggest(model, levels, words_of("{describe(known)} shoes"))
-  if telling >= 2 {
-    expect found == Suggestion { ..plain, unknown_words: ["shoes"] }
-  } else {
+
+  // Below the chapters, only 0201 has no sibling in the list.
+  first_by_habit = plain.steps.find_where(step => {
+    step.tipping_words.is_empty() and step.to.prefix.size > 2 and step.to.prefix != "0201"
+  })
+
+  if telling < 2 {
     expect found.steps.is_empty()
+  } else if first_by_habit is some(depth) {
+    expect found.steps == plain.steps[..depth] and found.unknown_words == ["shoes"]
+    expect found.stop == :stray_words(plain.steps[depth].to.prefix, ["shoes"])
+  } else {
+    stop = match plain.stop {
+      :stray_words(prefix, strays) => Stop.stray_words(prefix, (strays + ["shoes"]).sorted())
+      other => other
+    }
+
+    expect found == Suggestion { ..plain, stop, unknown_words: ["shoes"] }
   }
 }
 

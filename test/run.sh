@@ -26,6 +26,8 @@ expect_code "leather shoes" ""
 expect_code "wool coat" ""
 expect_code "Acme handbag" ""
 expect_code "Acme leather handbag" 4202.21
+expect_code "silk ankle socks" 6115
+expect_code "socks" 6115.95
 
 # The order of the history's rows doesn't matter.
 tariff report > expected
