@@ -63,7 +63,7 @@ hopeful.
 It only knows goods like those in the history, and can't tell whether an unknown word is a brand or
 the goods. So if a description has an unknown word with no digit in it, the step to the chapter needs
 two different tipping words, or two different known words if training has only one chapter. That's
-why "leather shoes" gets no suggestion. A part number such as XK200 doesn't set the rule off, and a
+why "leather shoes" gets no suggestion. A part number such as XK-200 doesn't set the rule off, and a
 test shipment that the rule stops isn't counted as tried.
 
 The rule has a limit both ways. A new brand beside a single telling word, as in "Acme handbag", gets

@@ -60,3 +60,8 @@ test "in any order of rows, each example has the date of its first shipment" (
   expect found.sorted() == expected.keys().sorted()
   expect history.repeats == rows.size - expected.size
 }
+
+test "a part number is the same with hyphens or without" {
+  history = read_history("date,description,code\n2026-01-01,hat XK-200,65\n2026-01-02,hat XK200,65")
+  expect history == History { examples: [example(1, "hat xk200", "65")], repeats: 1, wordless: 0 }
+}

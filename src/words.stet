@@ -4,6 +4,10 @@ import unicode
 const filler_words: Set<Text> =
   Set.of(["a", "an", "and", "for", "in", "of", "on", "or", "the", "to", "with"])
 
+// In a part number, a piece with no digit is short. A longer one may name the goods, as in
+// "shoes-42".
+const max_piece_letters = 3
+
 // This comes before normalizing, which would make "sweater™" into "sweaterTM", and ´ into an
 // accent.
 fn plain_mark(c: Char) -> Char {
@@ -26,13 +30,36 @@ fn is_meaningful(word: Str) -> Bool {
   word.chars.any(c => unicode.is_letter(c)) and not filler_words.has(word)
 }
 
-// The marks in "men's" and "T-shirt" don't end the word that has been read so far.
-fn is_joiner(c: Char, word: Str) -> Bool {
-  match c {
-    '\'' => true
-    '-' | '\u{2010}' => word.size == 1 and word[0].is_letter()
-    else => unicode.is_default_ignorable(c)
+// The hyphen in "T-shirt" doesn't end the word that has been read so far.
+fn joins_next_piece(word: Str) -> Bool { word.size == 1 and word[0].is_letter() }
+
+fn has_digit(text: Str) -> Bool { text.bytes.any(byte => byte.is_digit()) }
+
+// Takes a whole run of pieces that are joined by single hyphens, such as "ts-100-blk-xl".
+fn is_part_number(run: Str) -> Bool {
+  has_digit(run) and run.split('-').all(piece => {
+    has_digit(piece) or piece.char_list().count(c => unicode.is_letter(c)) <= max_piece_letters
+  })
+}
+
+// Takes text that has only hyphens and the characters of words. Some of the words may be empty.
+fn split_at_hyphens(compound: Str) -> List<Text> {
+  runs = compound.split_text("--").map(run => {
+    if is_part_number(run) { run.replace("-", "") } else { Text(run) }
+  })
+
+  var words = List<Text>(), word = ""
+  for c in runs.join("--").chars {
+    if c == '-' and joins_next_piece(word) { continue }
+    if is_word_char(c, word) { word.push_char(c) } else { words.push(replace(edit word, "")) }
   }
+
+  words.push(word)
+  words
+}
+
+fn add_words(edit words: List<Text>, take compound: Text) {
+  if compound.has('-') { words.append(split_at_hyphens(compound)) } else { words.push(compound) }
 }
 
 // Returns each word once, in sorted order. Two descriptions are identical if these are equal.
@@ -42,13 +69,19 @@ pub fn words_of(description: Str) -> List<Text> {
   var plain = ""
   for c in description.chars { plain.push_char(plain_mark(c)) }
 
-  var words = List<Text>(), word = ""
+  var words = List<Text>(), compound = ""
   for c in unicode.fold_full(unicode.nfkc(plain)).chars {
-    if is_joiner(c, word) { continue }
-    if is_word_char(c, word) { word.push_char(c) } else { words.push(replace(edit word, "")) }
+    if c == '\'' or unicode.is_default_ignorable(c) { continue }
+    if c is '-' | '\u{2010}' {
+      compound.push('-')
+    } else if is_word_char(c, compound) {
+      compound.push_char(c)
+    } else {
+      add_words(edit words, replace(edit compound, ""))
+    }
   }
 
-  words.push(word)
+  add_words(edit words, compound)
   words.retain(found => is_meaningful(found))
   words.sort()
   words.dedup()
