@@ -61,7 +61,11 @@ test "in any order of rows, each example has the date of its first shipment" (
   expect history.repeats == rows.size - expected.size
 }
 
-test "a part number is the same with hyphens or without" {
-  history = read_history("date,description,code\n2026-01-01,hat XK-200,65\n2026-01-02,hat XK200,65")
-  expect history == History { examples: [example(1, "hat xk200", "65")], repeats: 1, wordless: 0 }
+test "a part number or a word with non is the same with hyphens or without" {
+  history = read_history("""
+    date,description,code
+    2026-01-01,non-woven hat XK-200,65
+    2026-01-02,nonwoven hat XK200,65
+    """)
+  expect history.examples == [example(1, "nonwoven hat xk200", "65")] and history.repeats == 1
 }

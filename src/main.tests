@@ -784,3 +784,54 @@ test "an unknown word stops the step to the only branch used, if the list has ot
       """
   })
 }
+
+test "a hyphenated part number stops nothing, and non-leather isn't leather" with scenarios {
+  with_files(bags_and_socks(), list_with_socks, () => {
+    asked = """
+      sweater TS-100-BLK-XL
+      leather shoes-42
+      sweater XK 200
+      non-leather handbag
+      non-woven handbag
+      """
+    expect tariff("suggest", input: asked).stdout == """
+      sweater TS-100-BLK-XL
+        Suggestion    6110.11  97.8%  Sweaters of wool
+        Tipped by     61       98.9%  sweater
+                      6110     97.8%  sweater
+                      6110.11  97.8%  (the only branch used)
+        Alternatives  42        1.0%  Leather and travel goods
+                      6115      1.0%  Socks and hosiery
+        Stops there, as the current list goes no deeper.
+        Unknown words: ts100blkxl
+
+      leather shoes-42
+        No suggestion, as only one word, leather, points to 42, and an unknown word may name the goods.
+        Alternatives  42  98.6%  Leather and travel goods
+                      61   1.3%  Knitted clothing
+        Unknown words: shoes
+
+      sweater XK 200
+        No suggestion, as only one word, sweater, points to 61, and an unknown word may name the goods.
+        Alternatives  61  98.9%  Knitted clothing
+                      42   1.0%  Leather and travel goods
+        Unknown words: xk
+
+      non-leather handbag
+        No suggestion, as only one word, handbag, points to 42, and an unknown word may name the goods.
+        Alternatives  42  99.3%  Leather and travel goods
+                      61   0.6%  Knitted clothing
+        Unknown words: nonleather
+
+      non-woven handbag
+        Suggestion    4202.22  97.6%  Handbags of textile
+        Tipped by     42       99.9%  handbag, nonwoven
+                      4202     99.9%  (the only branch used)
+                      4202.22  97.6%  nonwoven
+        Alternatives  4202.21   2.3%  Handbags of leather
+        Stops there, as the current list goes no deeper.
+
+
+      """
+  })
+}

@@ -30,8 +30,8 @@ fn is_meaningful(word: Str) -> Bool {
   word.chars.any(c => unicode.is_letter(c)) and not filler_words.has(word)
 }
 
-// The hyphen in "T-shirt" doesn't end the word that has been read so far.
-fn joins_next_piece(word: Str) -> Bool { word.size == 1 and word[0].is_letter() }
+// The hyphens in "T-shirt" and "non-woven" don't end the word that has been read so far.
+fn joins_next_piece(word: Str) -> Bool { (word.size == 1 and word[0].is_letter()) or word == "non" }
 
 fn has_digit(text: Str) -> Bool { text.bytes.any(byte => byte.is_digit()) }
 

@@ -45,24 +45,29 @@ test "any text gives distinct words, whichever half comes first" (first: Text, s
   expect Set.of(words).size == words.size
 }
 
-table Hyphenated  | written: Str             | words: Str {
-  part_number     | "XK-200"                 | "xk200"
-  many_pieces     | "TS-100-BLK-XL"          | "ts100blkxl"
-  late_digit      | "AB-CD-7"                | "abcd7"
-  long_with_digit | "model3-XL"              | "model3xl"
-  other_hyphens   | "XK\u{2011}200\u{ff0d}B" | "xk200b"
-  wide_letters    | "ÄÖİ-200"                | "äöi\u{307}200"
-  outer_hyphens   | "-XK-200- hat"           | "hat xk200"
-  beside_a_dash   | "shoes--XK-200--navy"    | "navy shoes xk200"
-  long_first      | "shoes-42"               | "shoes"
-  long_last       | "XK-200-navy"            | "navy xk"
-  long_between    | "XK-200-navy-TS-100"     | "navy ts xk"
-  apostrophe      | "men's-42"               | "mens"
-  tshirt          | "T-shirt-42"             | "tshirt"
-  spaced          | "XK 200"                 | "xk"
-  two_hyphens     | "XK--200"                | "xk"
-  no_digit        | "tie-dye"                | "dye tie"
-  range           | "10-20"                  | ""
+table Hyphenated  | written: Str              | words: Str {
+  part_number     | "XK-200"                  | "xk200"
+  many_pieces     | "TS-100-BLK-XL"           | "ts100blkxl"
+  late_digit      | "AB-CD-7"                 | "abcd7"
+  long_with_digit | "model3-XL"               | "model3xl"
+  other_hyphens   | "XK\u{2011}200\u{ff0d}B"  | "xk200b"
+  wide_letters    | "ÄÖİ-200"                 | "äöi\u{307}200"
+  outer_hyphens   | "-XK-200- hat"            | "hat xk200"
+  beside_a_dash   | "shoes--XK-200--navy"     | "navy shoes xk200"
+  long_first      | "shoes-42"                | "shoes"
+  long_last       | "XK-200-navy"             | "navy xk"
+  long_between    | "XK-200-navy-TS-100"      | "navy ts xk"
+  apostrophe      | "men's-42"                | "mens"
+  tshirt          | "T-shirt-42"              | "tshirt"
+  spaced          | "XK 200"                  | "xk"
+  two_hyphens     | "XK--200"                 | "xk"
+  no_digit        | "tie-dye"                 | "dye tie"
+  range           | "10-20"                   | ""
+  non             | "NON-woven"               | "nonwoven"
+  non_inside      | "bag-non\u{2011}woven-42" | "bag nonwoven"
+  non_spaced      | "non leather"             | "leather non"
+  non_dangling    | "non- leather"            | "leather non"
+  ends_in_non     | "canon-lens"              | "canon lens"
 }
 
 test "a hyphen only joins the pieces that belong together" {
