@@ -50,6 +50,8 @@ such as `Withheld: 6110 was right in only 0 of its 5 tests.`
 | `--min-examples N` | the fewest training examples that a chosen branch may have, 5 by default |
 | `--test-from DATE` | the first day to test with. By default the last quarter of the examples is tested |
 
+A code has 16 digits at most, and a longer one in either file is a mistake.
+
 It exits with 1 for a mistake in the data, and with 2 for a wrong option, a file that can't be read
 or output that can't be written. It saves nothing and learns afresh on each run, so it's never behind
 the list. Depending on the machine, that takes a second or two for 100,000 different shipments, or

@@ -5,6 +5,8 @@ import ./sheet
 // The digits that each level of the tree adds.
 pub const level_digits = 2
 
+const max_digits = 16
+
 // Reads a code such as 6109.10.00 or 6109 10 00.
 pub fn read_code(row: sheet.Row) -> Text {
   written = row.cell("code")
@@ -12,6 +14,10 @@ pub fn read_code(row: sheet.Row) -> Text {
   digits = unspaced.replace(".", "")
   if digits.is_empty() or not digits.bytes.all(byte => byte.is_digit()) {
     fail row.mistake("\"{written}\" isn't a tariff code")
+  }
+
+  if digits.size > max_digits {
+    fail row.mistake("\"{written}\" has more than {max_digits} digits")
   }
 
   if digits.size % level_digits != 0 {

@@ -835,3 +835,17 @@ test "a hyphenated part number stops nothing, and non-leather isn't leather" wit
       """
   })
 }
+
+test "either file may have a code of 16 digits, and is refused for a longer one" with scenarios {
+  longest = "6115.99.00.00.00.00.00"
+  too_long = longest + each("1", ".10", "0".repeat(40_000))
+  past = bags_and_socks() + "2026-01-05,hosiery,{longest}\n"
+  list = "{list_with_socks}\n{longest},Sixteen digits\n"
+  with_files(past, list, () => {
+    expect tariff("report").exit_code == 0
+    write_file("h", "{past}2026-01-05,tights,{too_long}\n")
+    expect tariff("report") == refusal(1, "h: line 91: \"{too_long}\" has more than 16 digits")
+    write_file("c", "{list}{too_long},More digits\n")
+    expect tariff("report") == refusal(1, "c: line 11: \"{too_long}\" has more than 16 digits")
+  })
+}
