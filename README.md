@@ -68,13 +68,20 @@ two different tipping words, or two different known words if training has only o
 why "leather shoes" gets no suggestion. A part number such as XK-200 doesn't set the rule off, and a
 test shipment that the rule stops isn't counted as tried.
 
-The rule has a limit both ways. A new brand beside a single telling word, as in "Acme handbag", gets
-only alternatives. And unfamiliar goods with two telling words, such as "men's wool coat", can still
-get a wrong code, so a specialist still has the last word.
-
 A step that's marked "(the only branch used)" rests on the history, and on no word. If all the socks
 so far were cotton, "socks" gets the code for cotton ones. But below the chapter, if the list has
 other branches, an unknown word with no digit stops that step. So "silk ankle socks" stops at 6115.
+
+## Limits
+
+A specialist still has the last word.
+- A new brand can stop a step as "silk" does, so "Acme cotton socks" stops at 6115. Beside a single
+  telling word, as in "Acme handbag", it gets only alternatives.
+- Unfamiliar goods with two telling words, such as "men's wool coat", can get a wrong code.
+- "non-leather" is a word of its own, but "faux leather" reads as leather.
+- A blend's percentages aren't read, so "80% cotton 20% polyester" is the same description as
+  "20% cotton 80% polyester".
+- A word of up to three letters that's hyphenated to a number, as in "hat-42", reads as a part number.
 
 ## What's proved
 
@@ -125,8 +132,9 @@ it's printed. They cover every history and description, but only runs that don't
 
 ## What's only tested
 
-- Reading the files and options, merging repeated shipments, splitting a description into words,
-  and printing, which includes the report's figures.
+- Reading the files and options, with the limit of 16 digits, and merging repeated shipments.
+- Splitting a description into words, which includes joining part numbers and "non-".
+- Printing, which includes the report's figures and its lines for withheld branches.
 - The probabilities, the ranking, and which of the thresholds that would do is chosen. These are
   compared with plain versions. That a probability is from 0 to 1 is checked on every call.
 - Which alternatives are shown, their order and that of the tipping words, the reason that's given
