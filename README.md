@@ -55,7 +55,7 @@ A code has 16 digits at most, and a longer one in either file is a mistake.
 It exits with 1 for a mistake in the data, and with 2 for a wrong option, a file that can't be read
 or output that can't be written. It saves nothing and learns afresh on each run, so it's never behind
 the list. Depending on the machine, that takes a second or two for 100,000 different shipments, or
-10 to 30 seconds and 1.3 GB for a million.
+10 to 30 seconds and 1.3 GB for a million, or 1.8 GB if their codes have 16 digits.
 
 The thresholds are chosen on the tests that the report scores, so with few tests its figures are
 hopeful.
