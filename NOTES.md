@@ -16,6 +16,9 @@ There are none.
 9. I'm never suggested a withheld branch, or a code below one.
 10. If my description has an unknown word that isn't a part number, no step below the chapter picks
     one of several listed branches just because it's the only one that I've used.
+11. Every precedent is a real row of my history, and no later shipment has its description.
+12. If I've shipped my description before, its latest approval is my first precedent.
+13. A precedent never shows a code that doesn't begin a code in my current list.
 
 ## Other rules
 - Descriptions are identical if they have the same words, whatever their case, order, punctuation
@@ -65,3 +68,14 @@ There are none.
   goes to or past a depth that has no threshold.
 - A test whose approved code is short doesn't judge suggestions that go on below that code.
 - In CSV output, a cell that a spreadsheet would run, or a code that it would alter, begins with '.
+- `--precedents` never changes a suggestion, or which histories are refused.
+- Of several rows with a description's last day and the same code, the file's first is the precedent.
+- Each code of a disputed description takes one of the N places. It's still marked as disputed if the
+  other codes are retired or don't fit. A short code and a longer one below it are different codes.
+- If the history has D different descriptions and n of them have a word, the word weighs 1, plus 1
+  for each time that n can be doubled without passing D. A word in none weighs as if n were 1, or
+  nothing if it has a digit from 0 to 9. A description that weighs nothing has no precedent.
+- Precedents are ordered by the most shared weight, then the fewest words that my description doesn't
+  have, then the later date, then the earlier row. A retired code keeps its place.
+- A precedent's description is as written, without surrounding spaces. Its control characters are
+  replaced in a paragraph. In CSV they're kept, as they are in the `description` column.
