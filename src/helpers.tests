@@ -1,7 +1,7 @@
 // Short ways to write the data that tests need.
 import time { Date }
 import ./codes
-import ./history { Example }
+import ./history { Example, Shipment }
 import ./model { Model }
 import ./words { words_of }
 
@@ -12,6 +12,10 @@ pub fn day(number: Int) -> Date {
 
 pub fn example(day_number: Int, description: Str, code: Str) -> Example {
   Example { date: day(day_number), words: words_of(description), code }
+}
+
+pub fn shipment(day_number: Int, description: Str, code: Str) -> Shipment {
+  Shipment { date: day(day_number), description, words: words_of(description), code }
 }
 
 // Returns examples that differ only in a model number, which begins with `series`.

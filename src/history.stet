@@ -4,6 +4,11 @@ import ./codes
 import ./sheet
 import ./words { words_of }
 
+const columns: [Str] = ["date", "description", "code"]
+
+// A row of the history. The description is as it was written, without its surrounding spaces.
+pub data Shipment { date: Date, description: Text, words: List<Text>, code: Text }
+
 // A description's words and its approved code, dated by the first shipment that had both.
 pub data Example { date: Date, words: List<Text>, code: Text }
 
@@ -19,14 +24,19 @@ fn read_date(row: sheet.Row) -> Date {
   Date.read(written) else fail row.mistake("\"{written}\" isn't a date such as 2026-03-31")
 }
 
+fn read_shipment(row: sheet.Row) -> Shipment {
+  date = read_date(row)
+  code = codes.read_code(row)
+  description = row.cell("description")
+  Shipment { date, description, words: words_of(description), code }
+}
+
 // Reads a CSV file with the columns `date`, `description` and `code`, whose rows are in any order.
 // A product that's shipped every week is still one decision by a specialist, so it counts once.
 pub fn read_history(text: Str) -> History {
   var first_dates = Map<(List<Text>, Text), Date>(), repeats = 0, wordless = 0
-  sheet.each_row(text, ["date", "description", "code"], row => {
-    date = read_date(row)
-    code = codes.read_code(row)
-    words = words_of(row.cell("description"))
+  sheet.each_row(text, columns, row => {
+    Shipment { date, words, code, .. } = read_shipment(row)
     if words.is_empty() {
       wordless += 1
       return
@@ -43,4 +53,11 @@ pub fn read_history(text: Str) -> History {
 
   examples = first_dates.map(((words, code), date) => Example { date, words, code })
   History { examples, repeats, wordless }
+}
+
+// Reads the same file as `read_history`, but keeps every row, in the file's order.
+pub fn read_shipments(text: Str) -> List<Shipment> {
+  var shipments = List<Shipment>()
+  sheet.each_row(text, columns, row => shipments.push(read_shipment(row)))
+  shipments
 }

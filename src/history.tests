@@ -1,4 +1,4 @@
-import ./helpers { day, example }
+import ./helpers { day, example, shipment }
 import ./sheet { Mistake }
 
 test "repeats count once, from their first date, and another code is another example" {
@@ -68,4 +68,18 @@ test "a part number or a word with non is the same with hyphens or without" {
     2026-01-02,nonwoven hat XK200,65
     """)
   expect history.examples == [example(1, "nonwoven hat xk200", "65")] and history.repeats == 1
+}
+
+test "every row is a shipment, as it was written and in the file's order" {
+  shipments = read_shipments("""
+    code,date,description
+    6109.10,2026-01-09," T-shirt,  COTTON "
+    610910,2026-01-02,cotton tshirt
+    6109.90,2026-01-08,1234
+    """)
+  expect shipments == [
+    shipment(9, "T-shirt,  COTTON", "610910"),
+    shipment(2, "cotton tshirt", "610910"),
+    shipment(8, "1234", "610990"),
+  ]
 }
