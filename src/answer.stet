@@ -1,10 +1,11 @@
-// Words a suggestion for the person who asked.
+// Words a suggestion and its precedents for the person who asked.
 import csv
 import printf
 import unicode
 import ./codes { CodeList, dotted }
 import ./model { Candidate, Step, Stop }
 import ./percent
+import ./precedent { Precedent }
 import ./suggestion { Suggestion }
 
 const max_tipping_words = 3
@@ -75,6 +76,39 @@ pub fn text(description: Str, found: Suggestion, list: CodeList) -> Text {
 }
 
 fn table_of(rows: [List<Text>]) -> Text { unicode.format_table(rows, [:left, :left, :right]) }
+
+fn shown_code(precedent: Precedent) -> Text {
+  if precedent.code is some(code) { dotted(code) } else { "retired code" }
+}
+
+fn notes_on(precedent: Precedent, found: Suggestion) -> Text {
+  var notes: List<Text> = [if precedent.is_same { "same" } else { "similar" }]
+  if not precedent.lacking_words.is_empty() {
+    notes.push("lacks: {precedent.lacking_words.join(", ")}")
+  }
+
+  if precedent.is_disputed { notes.push("disputed") }
+  if found.steps.last() is some(last) and precedent.is_against(last.to.prefix) {
+    notes.push("against the suggestion")
+  }
+
+  notes.join("; ")
+}
+
+// Returns the lines that end a paragraph, if precedents were asked for.
+pub fn precedent_lines(precedents: [Precedent], found: Suggestion) -> Text {
+  if precedents.is_empty() { return "  No precedent.\n" }
+
+  var output = ""
+  for precedent in precedents {
+    code = shown_code(precedent)
+    description = printf.replace_control_chars(precedent.description)
+    notes = notes_on(precedent, found)
+    output.add("  Precedent: {code}, {precedent.date}, \"{description}\" ({notes})\n")
+  }
+
+  output
+}
 
 // Returns a writer that holds the header. It marks codes as text, or a spreadsheet would read
 // 0101.20 as 101.2.

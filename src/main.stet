@@ -6,9 +6,11 @@ import time { Date }
 import ./advisor { Advisor, Policy }
 import ./answer
 import ./codes
-import ./history
+import ./history { History }
 import ./model { MinExamples }
+import ./precedent { Finder }
 import ./report
+import ./search { Index, Limit }
 import ./sheet { Mistake }
 import ./threshold { Accuracy }
 
@@ -27,7 +29,8 @@ type Command =
   | report                                     // show the thresholds, and how they did in testing
 
 data Output {
-  csv: Bool,  // print a row for each description, for a spreadsheet
+  csv: Bool,           // print a row for each description, for a spreadsheet
+  precedents: Limit?,  // show up to N close past approvals for each description
 }
 
 Options is cli.Cli { test_from as "--test-from DATE", command as "COMMAND" }
@@ -39,6 +42,16 @@ fn read_sheet<T: Owned>(file: cli.File, parse: fn(Str) -> T fails Mistake) -> T 
   text = io.read_text(file.path())
   parse(text) catch e {
     fail BadInput { message: "{file.text()}: line {e.line}: {e.message}" }
+  }
+}
+
+// The index takes time and memory, so it's only built if precedents were asked for.
+fn read_past(text: Str, command: Command) -> (History, Finder?) {
+  past = history.read_history(text)
+  if command is :suggest(_, output) and output.precedents is some(limit) {
+    (past, Finder { index: Index.new(history.read_shipments(text)), limit })
+  } else {
+    (past, none)
   }
 }
 
@@ -56,9 +69,15 @@ fn each_description(given: [Text], visit: fn(Str) fails io.Error) {
   })
 }
 
-fn print_paragraphs(learned: Advisor, descriptions: [Text]) {
+fn print_paragraphs(learned: Advisor, finder: Finder?, descriptions: [Text]) {
   io.with_stdout(add => each_description(descriptions, description => {
-    add(answer.text(description, learned.suggest(description), learned.model.list) + "\n")
+    found = learned.suggest(description)
+    var paragraph = answer.text(description, found, learned.model.list)
+    if finder?.find(description, learned.model.list) is some(precedents) {
+      paragraph.add(answer.precedent_lines(precedents, found))
+    }
+
+    add(paragraph + "\n")
   }))
 }
 
@@ -76,7 +95,7 @@ fn print_rows(learned: Advisor, descriptions: [Text]) {
 
 fn run(options: Options) {
   list = read_sheet(options.codes, codes.read_list)
-  past = read_sheet(options.history, history.read_history)
+  (past, finder) = read_sheet(options.history, text => read_past(text, options.command))
   policy = Policy {
     accuracy: options.accuracy,
     min_examples: options.min_examples,
@@ -89,7 +108,7 @@ fn run(options: Options) {
 
   match options.command {
     :suggest(descriptions, output) if output.csv => print_rows(learned, descriptions)
-    :suggest(descriptions, _) => print_paragraphs(learned, descriptions)
+    :suggest(descriptions, _) => print_paragraphs(learned, finder, descriptions)
     :report => io.with_stdout(add => add(report.text(past, learned, options.accuracy)))
   }
 }

@@ -849,3 +849,295 @@ test "either file may have a code of 16 digits, and is refused for a longer one"
     expect tariff("report") == refusal(1, "c: line 11: \"{too_long}\" has more than 16 digits")
   })
 }
+
+const list_with_towels = """
+  code,title
+  4202.21,Handbags of leather
+  4202.22,Handbags of textile
+  6109.10,T-shirts of cotton
+  6109.90,T-shirts of other materials
+  6302.60,Towels of terry
+  6302.91,Other towels of cotton
+  """
+
+// The towels and the MX models are too new to be trained on.
+fn shirts_then_towels() -> Text {
+  goods = [
+    ("cotton T-shirt", "6109.10"),
+    ("viscose T-shirt", "6109.90"),
+    ("leather handbag", "4202.21"),
+  ]
+  var text = "date,description,code\n"
+  for at in 0..96 {
+    (description, code) = goods[at % 3]
+    date = if at < 75 { "2026-01-05" } else { "2026-09-01" }
+    text.add("{date},{description} p{at + 1},{code}\n")
+  }
+
+  text + """
+    2026-10-02,white terry bath towel,6302.60
+    2026-11-03,grey terry bath towel,6302.60
+    2026-11-20,terry hand towel,6302.60
+    2026-12-01,cotton T-shirt MX-5,6109.90
+    2026-12-02,cotton T-shirt MX-6,6109
+
+    """
+}
+
+test "goods that were never trained on have precedents" with scenarios {
+  with_files(shirts_then_towels(), list_with_towels, () => {
+    asked = "'White bath towel, terry' 'terry bath towel XK-200' 'wool coat'"
+    expect tariff("suggest --precedents 3 {asked}").stdout == """
+      White bath towel, terry
+        No suggestion, as none of its words was seen in training.
+        Unknown words: bath, terry, towel, white
+        Precedent: 6302.60, 2026-10-02, "white terry bath towel" (same)
+        Precedent: 6302.60, 2026-11-03, "grey terry bath towel" (similar; lacks: white)
+
+      terry bath towel XK-200
+        No suggestion, as none of its words was seen in training.
+        Unknown words: bath, terry, towel, xk200
+        Precedent: 6302.60, 2026-11-03, "grey terry bath towel" (similar; lacks: xk200)
+        Precedent: 6302.60, 2026-10-02, "white terry bath towel" (similar; lacks: xk200)
+        Precedent: 6302.60, 2026-11-20, "terry hand towel" (similar; lacks: bath, xk200)
+
+      wool coat
+        No suggestion, as none of its words was seen in training.
+        Unknown words: coat, wool
+        No precedent.
+
+
+      """
+  })
+}
+
+test "a precedent is the first row of its description's last day" with scenarios {
+  past = """
+    date,description,code
+    2026-01-05,canvas tote,4202.22
+    2026-08-01," Tote, CANVAS ",4202.22
+    2026-08-01,canvas tote,4202.22
+    2026-04-01,canvas tote,4202.21
+    2026-06-01,tea towel,6302.91
+    2026-02-01,tea towel,6302.60
+    2026-03-01,tea towel,6302.60
+    2026-01-05,cotton vest,6109.10
+    """
+  with_files(past, list_with_towels, () => {
+    asked = "'canvas tote' 'tea towel'"
+    expect tariff("suggest --precedents 3 {asked}").stdout == """
+      canvas tote
+        No suggestion, as none of its words was seen in training.
+        Unknown words: canvas, tote
+        Precedent: 4202.22, 2026-08-01, "Tote, CANVAS" (same)
+
+      tea towel
+        No suggestion, as none of its words was seen in training.
+        Unknown words: tea, towel
+        Precedent: 6302.91, 2026-06-01, "tea towel" (same)
+
+
+      """
+  })
+}
+
+test "a precedent's code may be retired, disputed or short" with scenarios {
+  past = """
+    date,description,code
+    2026-01-05,cotton vest,6109.10
+    2026-01-05,suede clutch,4202.21
+    2026-05-01,suede clutch,4202.29
+    2026-02-01,waffle towel,6302.60
+    2026-06-01,waffle towel,6302.91
+    2026-06-01,Waffle Towel,6302.60
+    2026-03-01,mesh top,6109
+    """
+  with_files(past, list_with_towels, () => {
+    asked = "'suede clutch' 'waffle towel' 'mesh top'"
+    expect tariff("suggest --precedents 3 {asked}").stdout == """
+      suede clutch
+        No suggestion, as none of its words was seen in training.
+        Unknown words: clutch, suede
+        Precedent: retired code, 2026-05-01, "suede clutch" (same)
+
+      waffle towel
+        No suggestion, as none of its words was seen in training.
+        Unknown words: towel, waffle
+        Precedent: 6302.91, 2026-06-01, "waffle towel" (same; disputed)
+        Precedent: 6302.60, 2026-06-01, "Waffle Towel" (same; disputed)
+
+      mesh top
+        No suggestion, as the likeliest branch, 61, has only 2 examples.
+        Precedent: 6109, 2026-03-01, "mesh top" (same)
+
+
+      """
+  })
+}
+
+test "rare words matter most to a precedent" with scenarios {
+  past = """
+    date,description,code
+    2026-01-05,navy cotton vest,6109.10
+    2026-01-06,navy viscose vest,6109.90
+    2026-01-07,navy leather handbag,4202.21
+    2026-01-08,navy canvas handbag,4202.22
+    2026-01-09,suede clutch,4202.21
+    2026-01-10,canvas tote XK-200,4202.22
+    2026-06-01,terry towel,6302.60
+    2026-06-02,cotton tea towel,6302.91
+    2026-06-03,navy cotton vest,6109.10
+    2026-06-04,12,6109.10
+    """
+  with_files(past, list_with_towels, () => {
+    asked = "'navy clutch' 'leather clutch' 'Acme suede clutch' 'Acme terry towel' XK-200 ZZ-9"
+    expect tariff("suggest --precedents 3 {asked}").stdout == """
+      navy clutch
+        No suggestion, as the likeliest branch, 42, has only 4 examples.
+        Precedent: 4202.21, 2026-01-09, "suede clutch" (similar; lacks: navy)
+
+      leather clutch
+        No suggestion, as the likeliest branch, 42, has only 4 examples.
+        No precedent.
+
+      Acme suede clutch
+        No suggestion, as the likeliest branch, 42, has only 4 examples.
+        Unknown words: acme
+        Precedent: 4202.21, 2026-01-09, "suede clutch" (similar; lacks: acme)
+
+      Acme terry towel
+        No suggestion, as none of its words was seen in training.
+        Unknown words: acme, terry, towel
+        No precedent.
+
+      XK-200
+        No suggestion, as the likeliest branch, 42, has only 4 examples.
+        Precedent: 4202.22, 2026-01-10, "canvas tote XK-200" (similar)
+
+      ZZ-9
+        No suggestion, as none of its words was seen in training.
+        Unknown words: zz9
+        No precedent.
+
+
+      """
+  })
+}
+
+test "the closest precedent comes first" with scenarios {
+  past = """
+    date,description,code
+    2026-01-05,bath towel,6302.60
+    2026-07-01,large white bath towel,6302.60
+    2026-03-01,white bath towel,6302.91
+    2026-03-01,grey bath towel,6302.60
+    2026-04-01,navy bath towel,6302.60
+    2026-08-01,large grey ribbed bath towel,6302.60
+    2026-02-01,cotton vest,6109.10
+    2026-02-01,white towel,6302.91
+    """
+  with_files(past, list_with_towels, () => {
+    asked = "'bath towel' 'white bath towel'"
+    expect tariff("suggest --precedents 5 {asked}").stdout == """
+      bath towel
+        No suggestion, as testing hasn't shown that 2 digits can be trusted.
+        Alternatives  63  99.3%
+        Precedent: 6302.60, 2026-01-05, "bath towel" (same)
+        Precedent: 6302.60, 2026-04-01, "navy bath towel" (similar)
+        Precedent: 6302.91, 2026-03-01, "white bath towel" (similar)
+        Precedent: 6302.60, 2026-03-01, "grey bath towel" (similar)
+        Precedent: 6302.60, 2026-07-01, "large white bath towel" (similar)
+
+      white bath towel
+        No suggestion, as testing hasn't shown that 2 digits can be trusted.
+        Alternatives  63  99.7%
+        Precedent: 6302.91, 2026-03-01, "white bath towel" (same)
+        Precedent: 6302.60, 2026-07-01, "large white bath towel" (similar)
+        Precedent: 6302.91, 2026-02-01, "white towel" (similar; lacks: bath)
+
+
+      """
+  })
+}
+
+test "a precedent is against the suggestion if neither code begins the other" with scenarios {
+  with_files(shirts_then_towels(), list_with_towels, () => {
+    asked = "'cotton T-shirt MX-5' 'cotton T-shirt MX-6'"
+    expect tariff("suggest --precedents 1 {asked}").stdout == """
+      cotton T-shirt MX-5
+        Suggestion    6109.10  99.2%  T-shirts of cotton
+        Tipped by     61       99.9%  tshirt, cotton
+                      6109     99.9%  (the only branch used)
+                      6109.10  99.2%  cotton
+        Alternatives  6109.90   0.7%  T-shirts of other materials
+        Stops there, as the current list goes no deeper.
+        Unknown words: mx5
+        Precedent: 6109.90, 2026-12-01, "cotton T-shirt MX-5" (same; against the suggestion)
+
+      cotton T-shirt MX-6
+        Suggestion    6109.10  99.2%  T-shirts of cotton
+        Tipped by     61       99.9%  tshirt, cotton
+                      6109     99.9%  (the only branch used)
+                      6109.10  99.2%  cotton
+        Alternatives  6109.90   0.7%  T-shirts of other materials
+        Stops there, as the current list goes no deeper.
+        Unknown words: mx6
+        Precedent: 6109, 2026-12-02, "cotton T-shirt MX-6" (same)
+
+
+      """
+  })
+}
+
+test "neither a deeper code nor a retired one is against the suggestion" with scenarios {
+  past = shipments() + "2026-01-01,T-shirt,6109.90\n2026-01-01,T-shirt,8517.12\n"
+  with_files(past, code_list, () => {
+    printed = tariff("suggest --precedents 2 'T-shirt'").stdout
+    expect printed.starts_with("T-shirt\n  Suggestion    6109 ")
+    expect printed.ends_with("""
+        Precedent: 6109.90, 2026-01-01, "T-shirt" (same; disputed)
+        Precedent: retired code, 2026-01-01, "T-shirt" (same; disputed)
+
+
+      """)
+  })
+}
+
+test "a precedent's notes are in order, and its control characters are replaced" with scenarios {
+  past = shirts_then_towels()
+    + "2026-12-03,\"cotton\nT-shirt\u{1b} MX-7\",6109.90\n2026-12-03,cotton T-shirt MX-7,6109\n"
+  with_files(past, list_with_towels, () => {
+    printed = tariff("suggest --accuracy 80 --precedents 1 'Z9 cotton T-shirt MX-7 A1'").stdout
+    expect printed.ends_with(
+      "\n  Precedent: 6109.90, 2026-12-03, \"cotton\u{fffd}T-shirt\u{fffd} MX-7\""
+        + " (similar; lacks: a1, z9; disputed; against the suggestion)\n\n"
+    )
+  })
+}
+
+test "precedents only add lines to an answer" with scenarios {
+  input = Case.all.map(asked => asked.description).join("\n")
+  with_tool(() => {
+    lines = tariff("suggest --precedents 10", input).stdout.lines()
+    expect lines.filter(line => not line.starts_with("  Precedent: ") and line != "  No precedent.")
+      == tariff("suggest", input).stdout.lines()
+  })
+}
+
+test "a history is refused in the same way with precedents" with scenarios {
+  row = each("", "2026-01-05,hat,65", "2026-02-30,hat,65", "2026-01-05,12,TBD")
+  with_files("date,description,code\n{row}", code_list, () => {
+    refused = tariff("suggest hat")
+    expect refused.exit_code == 1 and tariff("suggest --precedents 1 hat") == refused
+  })
+}
+
+test "only suggest takes a number of precedents, and only from 1 to 10" with scenarios {
+  wrong = ["0", "11", "-1", "1.5", "some", ""].map(number => "suggest bolt --precedents {number}")
+  with_tool(() => {
+    for arguments in wrong + ["report --precedents 1"] {
+      ran = tariff(arguments)
+      expect ran.exit_code == 2 and ran.stdout == "" and ran.stderr.contains("precedents")
+    }
+  })
+}
