@@ -110,15 +110,30 @@ pub fn precedent_lines(precedents: [Precedent], found: Suggestion) -> Text {
   output
 }
 
-// Returns a writer that holds the header. It marks codes as text, or a spreadsheet would read
+const suggestion_columns: List<Text> = [
+  "description", "code", "confidence", "title", "tipped_by", "alternatives", "stopped_because",
+  "unknown_words",
+]
+
+// This has its own writer, since `spreadsheet` would mark "precedent_1_code" as a code.
+pub fn header(precedent_count: Size) -> Text {
+  var names = copy suggestion_columns
+  for number in 1..=precedent_count {
+    for name in ["code", "date", "description", "notes"] { names.push("precedent_{number}_{name}") }
+  }
+
+  var writer = csv.Writer.for_people(',', line_ending: :lf)
+  writer.write_row(names)
+  writer.take_text()
+}
+
+// Returns a writer for the rows below `header`. It marks codes as text, or a spreadsheet would read
 // 0101.20 as 101.2.
-pub fn spreadsheet() -> csv.Writer {
-  var writer = csv.Writer.for_people(',', [:general, :codes], line_ending: :lf)
-  writer.write_row([
-    "description", "code", "confidence", "title", "tipped_by", "alternatives", "stopped_because",
-    "unknown_words",
-  ])
-  writer
+pub fn spreadsheet(precedent_count: Size) -> csv.Writer {
+  var formats: List<csv.ColumnFormat> = [:general, :codes]
+  formats.grow_to(suggestion_columns.size, :general)
+  for _ in 0..precedent_count { formats.extend([:codes, :general, :general, :general]) }
+  csv.Writer.for_people(',', formats, line_ending: :lf)
 }
 
 // Returns the cells of a row for `spreadsheet`.
@@ -142,5 +157,19 @@ pub fn cells(description: Str, found: Suggestion, list: CodeList) -> List<Text> 
     reason(found.stop),
     found.unknown_words.join(", "),
   ])
+  row
+}
+
+// Returns the cells that end a row, with empty ones for each precedent short of the count.
+pub fn precedent_cells(precedents: [Precedent], found: Suggestion, count: Size) -> List<Text> {
+  var row = List<Text>()
+  for at in 0..count {
+    if precedents.get(at) is some(shown) {
+      row.extend([shown_code(shown), "{shown.date}", shown.description, notes_on(shown, found)])
+    } else {
+      row.extend(["", "", "", ""])
+    }
+  }
+
   row
 }

@@ -81,13 +81,20 @@ fn print_paragraphs(learned: Advisor, finder: Finder?, descriptions: [Text]) {
   }))
 }
 
-fn print_rows(learned: Advisor, descriptions: [Text]) {
-  var writer = answer.spreadsheet()
+fn print_rows(learned: Advisor, finder: Finder?, descriptions: [Text]) {
+  precedent_count: Size = finder?.limit else 0
+  var writer = answer.spreadsheet(precedent_count)
   io.with_stdout(add => {
     // Without a byte-order mark, Excel garbles letters that aren't ASCII.
-    add("\u{feff}{writer.take_text()}")
+    add("\u{feff}{answer.header(precedent_count)}")
     each_description(descriptions, description => {
-      writer.write_row(answer.cells(description, learned.suggest(description), learned.model.list))
+      found = learned.suggest(description)
+      var row = answer.cells(description, found, learned.model.list)
+      if finder?.find(description, learned.model.list) is some(precedents) {
+        row.append(answer.precedent_cells(precedents, found, precedent_count))
+      }
+
+      writer.write_row(row)
       add(writer.take_text())
     })
   })
@@ -107,7 +114,7 @@ fn run(options: Options) {
   }
 
   match options.command {
-    :suggest(descriptions, output) if output.csv => print_rows(learned, descriptions)
+    :suggest(descriptions, output) if output.csv => print_rows(learned, finder, descriptions)
     :suggest(descriptions, _) => print_paragraphs(learned, finder, descriptions)
     :report => io.with_stdout(add => add(report.text(past, learned, options.accuracy)))
   }

@@ -1141,3 +1141,28 @@ test "only suggest takes a number of precedents, and only from 1 to 10" with sce
     }
   })
 }
+
+test "CSV ends with four columns for each precedent, and unused ones are empty" with scenarios {
+  input = "cotton T-shirt MX-5\nviscose T-shirt\nsuede clutch\ncoat\n"
+  with_files(shirts_then_towels() + "2026-12-03,suede clutch,4202.29\n", list_with_towels, () => {
+    printed = csv.rows(tariff("suggest --csv --precedents 2", input).stdout, ',')
+    expect printed.map(row => copy row[..8]) == csv.rows(tariff("suggest --csv", input).stdout, ',')
+    expect printed.map(row => row[8..].join("|")) == [
+      "precedent_1_code|precedent_1_date|precedent_1_description|precedent_1_notes"
+        + "|precedent_2_code|precedent_2_date|precedent_2_description|precedent_2_notes",
+      "'6109.90|2026-12-01|cotton T-shirt MX-5|same; against the suggestion||||",
+      "'6109.90|2026-09-01|viscose T-shirt p77|similar"
+        + "|'6109.90|2026-09-01|viscose T-shirt p80|similar",
+      "retired code|2026-12-03|suede clutch|same||||",
+      "|||||||",
+    ]
+  })
+}
+
+test "a spreadsheet won't run a precedent's description" with scenarios {
+  with_files(shipments() + "2026-12-03,\"=felt(\"\"hat\"\",\nred)\",6109.10\n", code_list, () => {
+    printed = csv.rows(tariff("suggest --csv --precedents 1 'red felt hat'").stdout, ',')
+    expect printed.size == 2
+    expect printed[1][8..] == ["'6109.10", "2026-12-03", "'=felt(\"hat\",\nred)", "same"]
+  })
+}
