@@ -8,8 +8,40 @@ pub data Approval {
   is_disputed: Bool,
 }
 
+// Says that a shipment is in the history, and that no later one has its description.
+pub spec fn is_latest(shipment: Shipment, shipments: [Shipment]) -> Bool {
+  shipments.has(shipment)
+    and not any other in shipments { other.words == shipment.words and other.date > shipment.date }
+}
+
+spec fn is_same_day(one: Shipment, other: Shipment) -> Bool {
+  one.words == other.words and one.date == other.date
+}
+
+spec fn is_disputed(shipment: Shipment, shipments: [Shipment]) -> Bool {
+  any other in shipments { is_same_day(other, shipment) and other.code != shipment.code }
+}
+
+// Returns those of the history's first rows that stand.
+spec fn rows_that_stand(first_rows: [Shipment], shipments: [Shipment]) -> [Shipment] {
+  last = first_rows.last() else return []
+  above = first_rows[..first_rows.size - 1]
+  stands = not last.words.is_empty()
+    and is_latest(last, shipments)
+    and not any other in above { is_same_day(other, last) and other.code == last.code }
+  rows_that_stand(above, shipments) + if stands { [last] } else { [] }
+}
+
 // Returns the day on which each description was last shipped.
 fn last_days(shipments: [Shipment]) -> Map<List<Text>, Date> {
+  claim every shipment in shipments {
+    result.get(shipment.words) is some(last) and shipment.date <= last
+  }
+
+  claim every words, last in result {
+    any shipment in shipments { shipment.words == words and shipment.date == last }
+  }
+
   var days = Map<List<Text>, Date>()
   for shipment in shipments {
     edit last = days.get_or_insert(shipment.words, shipment.date)
@@ -21,12 +53,73 @@ fn last_days(shipments: [Shipment]) -> Map<List<Text>, Date> {
 
 // Returns the first row for each code of a description's last day, in the file's order.
 pub fn standing(shipments: [Shipment]) -> List<Approval> {
+  claim result.map(approval => approval.shipment) == rows_that_stand(shipments, shipments)
+  claim every approval in result {
+    approval.is_disputed == is_disputed(approval.shipment, shipments)
+  }
+
+  // No overruled code comes back, and no description is lost.
+  claim every approval in result { is_latest(approval.shipment, shipments) }
+  claim every shipment in shipments {
+    shipment.words.is_empty()
+      or any approval in result { approval.shipment.words == shipment.words }
+  }
+
   days = last_days(shipments)
   var kept = List<Shipment>(), last_codes = Map<List<Text>, Set<Text>>()
-  for shipment in shipments {
+  for at, shipment in shipments {
+    invariant kept == rows_that_stand(shipments[..at], shipments)
+    invariant every row in kept { is_latest(row, shipments) and not row.words.is_empty() }
+    invariant every words, _ in last_codes {
+      any row in kept { row.words == words }
+    }
+
+    invariant every words: List<Text>, code: Text {
+      (last_codes.get(words) is some(codes) and codes.has(code))
+        == (not words.is_empty() and any row in shipments[..at] {
+          row.words == words and row.code == code and days.get(words) == row.date
+        })
+    }
+
+    prove (days.get(shipment.words) == shipment.date) == is_latest(shipment, shipments)
     if shipment.words.is_empty() or days.get(shipment.words) != shipment.date { continue }
     if last_codes.get_or_insert(shipment.words, Set()).add(shipment.code) { kept.push(shipment) }
   }
 
+  prove every shipment in shipments {
+    any row in shipments {
+      row.words == shipment.words and days.get(row.words) == row.date
+    }
+  }
+
+  prove every row in shipments {
+    if not row.words.is_empty() and days.get(row.words) == row.date {
+      last_codes.get(row.words) is some(codes) and codes.has(row.code)
+    }
+  }
+
+  prove every shipment in shipments { shipment.words.is_empty() or last_codes.has(shipment.words) }
+  prove every row in kept { days.get(row.words) == row.date }
+  prove every row in kept {
+    last_codes.get(row.words) is some(codes) and (codes.size > 1) == is_disputed(row, shipments)
+  } by {
+    if last_codes.get(row.words) is some(own) { two_codes_are_a_dispute(own, row, shipments) }
+  }
+
   kept.map(shipment => Approval { shipment, is_disputed: last_codes[shipment.words].size > 1 })
+}
+
+proof fn two_codes_are_a_dispute(codes: Set<Text>, row: Shipment, shipments: [Shipment]) {
+  require codes.has(row.code)
+  require every code: Text {
+    codes.has(code) == any other in shipments { is_same_day(other, row) and other.code == code }
+  }
+
+  claim (codes.size > 1) == is_disputed(row, shipments)
+
+  prove every other in shipments {
+    if is_same_day(other, row) { codes.has(other.code) }
+  }
+
+  prove (codes.size > 1) == any code in codes { code != row.code }
 }
