@@ -15,7 +15,7 @@ pub fn example(day_number: Int, description: Str, code: Str) -> Example {
 }
 
 pub fn shipment(day_number: Int, description: Str, code: Str) -> Shipment {
-  Shipment { date: day(day_number), description, words: words_of(description), code }
+  Shipment(day(day_number), description, code)
 }
 
 // Returns examples that differ only in a model number, which begins with `series`.

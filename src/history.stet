@@ -2,12 +2,23 @@
 import time { Date }
 import ./codes
 import ./sheet
-import ./words { words_of }
+import ./words { is_ascending, words_of }
 
 const columns: [Str] = ["date", "description", "code"]
 
 // A row of the history. The description is as it was written, without its surrounding spaces.
-pub data Shipment { date: Date, description: Text, words: List<Text>, code: Text }
+pub type Shipment {
+  pub readonly date: Date,
+  pub readonly description: Text,
+  pub readonly words: List<Text>,
+  pub readonly code: Text,
+}
+  claim @words == words_of(@description)
+  claim is_ascending(@words)
+
+pub fn Shipment.new(date: Date, description: Str, take code: Text) -> Shipment {
+  Shipment { date, description, words: words_of(description), code }
+}
 
 // A description's words and its approved code, dated by the first shipment that had both.
 pub data Example { date: Date, words: List<Text>, code: Text }
@@ -25,10 +36,7 @@ fn read_date(row: sheet.Row) -> Date {
 }
 
 fn read_shipment(row: sheet.Row) -> Shipment {
-  date = read_date(row)
-  code = codes.read_code(row)
-  description = row.cell("description")
-  Shipment { date, description, words: words_of(description), code }
+  Shipment(read_date(row), row.cell("description"), codes.read_code(row))
 }
 
 // Reads a CSV file with the columns `date`, `description` and `code`, whose rows are in any order.

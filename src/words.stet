@@ -62,9 +62,12 @@ fn add_words(edit words: List<Text>, take compound: Text) {
   if compound.has('-') { words.append(split_at_hyphens(compound)) } else { words.push(compound) }
 }
 
+pub spec fn is_ascending(words: [Text]) -> Bool { words.strictly_sorted((a, b) => a < b) }
+
 // Returns each word once, in sorted order. Two descriptions are identical if these are equal.
 pub fn words_of(description: Str) -> List<Text> {
   claim every at in 1..result.size { result[at - 1] < result[at] }
+  claim is_ascending(result)
 
   var plain = ""
   for c in description.chars { plain.push_char(plain_mark(c)) }
