@@ -1,7 +1,8 @@
 // A close past approval, as it's shown beside an answer. It's a record, and isn't a suggestion.
 import time { Date }
-import ./approvals { Approval }
+import ./approvals { Approval, is_latest }
 import ./codes { CodeList }
+import ./history { Shipment }
 import ./search { Index, Limit }
 import ./words { words_of }
 
@@ -14,6 +15,13 @@ pub data Precedent {
   is_same: Bool,
   lacking_words: List<Text>,
   is_disputed: Bool,
+}
+
+// Says that a precedent has the row's date and description, and its code unless that's retired.
+spec fn Precedent.shows(self, row: Shipment, list: CodeList) -> Bool {
+  @date == row.date
+    and @description == row.description
+    and @code == if list.has_branch(row.code) { row.code } else { none }
 }
 
 fn precedent_of(approval: Approval, words: [Text], list: CodeList) -> Precedent {
@@ -35,6 +43,30 @@ pub fn Precedent.is_against(self, suggested: Str) -> Bool {
 pub data Finder { index: Index, limit: Limit }
 
 pub fn Finder.find(self, description: Str, list: CodeList) -> List<Precedent> {
+  spec shipments = @index.shipments()
+  spec closest = @index.closest(words_of(description), @limit)
+  claim result.size == closest.size and every at, approval in closest {
+    result[at].shows(approval.shipment, list) and result[at].is_disputed == approval.is_disputed
+  }
+
+  // Every precedent is a real row, and no later shipment has its description.
+  claim every precedent in result {
+    any row in shipments { precedent.shows(row, list) and is_latest(row, shipments) }
+  }
+
+  // If the description was shipped before, its latest approval comes first.
+  claim if any row in shipments {
+    not row.words.is_empty() and row.words == words_of(description)
+  } {
+    result.first() is some(first) and first.is_same and any row in shipments {
+      first.shows(row, list) and row.words == words_of(description) and is_latest(row, shipments)
+    }
+  }
+
+  claim every precedent in result {
+    if precedent.code is some(code) { list.has_code_under(code) }
+  }
+
   words = words_of(description)
   @index.closest(words, @limit).map(approval => precedent_of(approval, words, list))
 }
