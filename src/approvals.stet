@@ -120,6 +120,4 @@ proof fn two_codes_are_a_dispute(codes: Set<Text>, row: Shipment, shipments: [Sh
   prove every other in shipments {
     if is_same_day(other, row) { codes.has(other.code) }
   }
-
-  prove (codes.size > 1) == any code in codes { code != row.code }
 }

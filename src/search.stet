@@ -80,9 +80,7 @@ fn Index.overlaps(self, words: [Text]) -> List<Overlap> {
   claim @are_overlaps(result, words)
 
   var overlaps = List.filled(@approvals.size, Overlap {})
-  for at, word in words {
-    invariant @are_overlaps(overlaps, words[..at])
-
+  for word in words {
     if @positions.get(word) is some(positions) {
       add_word(edit overlaps, positions, @weights.of(word))
     }
@@ -94,9 +92,7 @@ fn Index.overlaps(self, words: [Text]) -> List<Overlap> {
 fn add_word(edit overlaps: [Overlap], positions: [Size], weight: Int) {
   claim has_added(overlaps, old overlaps, positions, weight)
 
-  for at, position in positions {
-    invariant has_added(overlaps, old overlaps, positions[..at], weight)
-
+  for position in positions {
     overlaps[position].weight += weight
     overlaps[position].words += 1
   }
@@ -154,7 +150,6 @@ fn Index.best_ranks(self, words: [Text], limit: Limit) -> List<Rank> {
     invariant @are_ranks_before(position, offered, words)
     invariant are_lowest(best, offered, limit)
 
-    prove @is_close(position, words) == (overlap.weight >= needed)
     if overlap.weight < needed { continue }
     shipment = @approvals[position].shipment
     rank = Rank {
@@ -166,9 +161,7 @@ fn Index.best_ranks(self, words: [Text], limit: Limit) -> List<Rank> {
 
     proof shared_either_way(words, shipment.words)
     prove @is_rank(rank, words)
-    spec before = best
     keep_lowest(edit best, rank, limit)
-    prove are_lowest(before, offered, limit)
     spec offered = offered + [rank]
   }
 

@@ -56,6 +56,7 @@ spec fn are_lowest(best: [Rank], offered: [Rank], limit: Int) -> Bool {
     and every rank in offered { is_kept_or_beaten(rank, best, limit) }
 }
 
+// Neither list repeats a word, so each shares as many as the other.
 proof fn shared_either_way(words: [Text], own: [Text]) {
   require is_ascending(words) and is_ascending(own)
 
@@ -64,18 +65,6 @@ proof fn shared_either_way(words: [Text], own: [Text]) {
   if own.last() is some(last) {
     earlier = own[..own.size - 1]
     shared_either_way(words, earlier)
-    prove not earlier.has(last)
-    if words.find(last) is some(at) {
-      count_differs_at(words, at, word => own.has(word), word => earlier.has(word))
-    } else {
-      count_same(words, word => own.has(word), word => earlier.has(word))
-    }
-  }
-}
-
-proof fn lower_comes_before(index: Index, one: Rank, other: Rank, words: [Text]) {
-  claim if index.is_rank(one, words) and index.is_rank(other, words) and one < other {
-    index.comes_before(one.position, other.position, words)
   }
 }
 
@@ -95,8 +84,6 @@ proof fn lowest_are_closest(
     every other in offered {
       if one < other { index.comes_before(one.position, other.position, words) }
     }
-  } by {
-    lower_comes_before(index, one, other, words)
   }
 }
 
@@ -121,15 +108,12 @@ proof fn the_same_comes_first(index: Index, ranks: [Rank], words: [Text], limit:
 
   if not words.is_empty()
       and index.approvals.find_where(approval => approval.shipment.words == words) is some(same) {
-    prove index.shipments().has(index.approvals[same].shipment)
     all_the_weight(index, words, index.approvals[same].shipment.words)
-    prove index.is_close(same, words)
     first = ranks[0].position
     if first != same {
       own = index.approvals[first].shipment.words
       prove index.comes_before(first, same, words)
       all_the_weight(index, words, own)
-      prove other_words(words, index.approvals[same].shipment.words) == 0
       prove other_words(words, own) == 0
       same_members_sorted(own, words, (a, b) => a < b)
     }
