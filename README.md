@@ -49,6 +49,7 @@ such as `Withheld: 6110 was right in only 0 of its 5 tests.`
 | `--accuracy N` | the percentage that each depth has to get right in testing, 95 by default |
 | `--min-examples N` | the fewest training examples that a chosen branch may have, 5 by default |
 | `--test-from DATE` | the first day to test with. By default the last quarter of the examples is tested |
+| `--precedents N` | for `suggest`: show up to N close past approvals for each description, from 1 to 10 |
 
 A code has 16 digits at most, and a longer one in either file is a mistake.
 
@@ -59,6 +60,44 @@ the list. Depending on the machine, that takes a second or two for 100,000 diffe
 
 The thresholds are chosen on the tests that the report scores, so with few tests its figures are
 hopeful.
+
+## Precedents
+
+`suggest --precedents N` ends each answer with up to N close past approvals, or with `No precedent.`
+
+    $ ./tariff suggest --history examples/history.csv --codes examples/codes.csv \
+        --precedents 2 "cashmere cardigan"
+    cashmere cardigan
+      Suggestion    6110     99.2%  Sweaters and pullovers
+      Tipped by     61       99.3%  cardigan, cashmere
+                    6110     99.2%  cardigan, cashmere
+      Alternatives  6110.20  13.4%  Sweaters of cotton
+                    6110.11   8.8%  Sweaters of wool
+                    6110.30   7.8%  Sweaters of man-made fibres
+      Stops there, as the likeliest branch, 6110.12, has only 3 examples.
+      Precedent: 6110.12, 2025-10-15, "kids' red cashmere cardigan" (similar)
+      Precedent: 6110.12, 2025-06-06, "cashmere sweater" (similar; lacks: cardigan)
+
+**Closeness is by words alone, so a similar precedent may be for other goods.** A precedent is a
+record, and isn't a suggestion, so it's shown even if its branch is rare or withheld.
+
+The whole history is searched, including the test shipments. A description's latest shipment
+overrules its earlier ones. Rare words weigh most, and a precedent has to share at least two thirds
+of your description's weight. The closest comes first. NOTES.md gives the weights and the order.
+
+| It says | When |
+|-|-|
+| `same` or `similar` | its description has just the same words as yours, or doesn't |
+| `lacks:` | it doesn't have these words of yours |
+| `disputed` | its description has several codes on its last day, and each is a precedent |
+| `against the suggestion` | its code is current, and neither that nor the suggestion begins the other |
+| `retired code`, in place of the code | its code doesn't begin one in the current list |
+
+With `--csv`, each row ends with `precedent_1_code`, `precedent_1_date`, `precedent_1_description`
+and `precedent_1_notes`, and so on up to N. Unused ones are empty.
+
+With 100,000 different shipments, precedents for 10,000 lines add 2 to 5 seconds. With a million,
+they add 20 to 100 seconds, and the run takes about 2 GB. It's slowest if most descriptions share words.
 
 ## Unknown words
 
@@ -85,8 +124,9 @@ A specialist still has the last word.
 
 ## What's proved
 
-The proofs begin with the examples and the list as they were read, and end with the suggestion before
-it's printed. They cover every history and description, but only runs that don't crash or hang.
+The proofs begin with the history and the list as they were read, and end with the suggestion and its
+precedents before they're printed. They cover every history and description, but only runs that don't
+crash or hang.
 
 **Learning**
 - The examples from the first test day on are the tests. Every other one is trained on, once, unless
@@ -130,11 +170,23 @@ it's printed. They cover every history and description, but only runs that don't
 - Beside such a word, each step below the chapter either has a tipping word, or goes to the only
   branch that the list has there.
 
+**Precedents**
+- Every precedent has the date and description of a row of the history, and no later shipment has its
+  description.
+- If a description with words was shipped before, its latest approval comes first.
+- A precedent has its row's code if that begins a code in the list, and otherwise has none.
+- The approvals that are searched are just the first row for each code of a description's last day,
+  leaving out rows with no words. One is disputed just if that day has another code for it.
+- The precedents are the first N of those that share two thirds of the weight, or all of them if there
+  are fewer, with the weights and the order in NOTES.md.
+
 ## What's only tested
 
 - Reading the files and options, with the limit of 16 digits, and merging repeated shipments.
 - Splitting a description into words, which includes joining part numbers and "non-".
 - Printing, which includes the report's figures and its lines for withheld branches.
+- A precedent's notes, apart from whether it's disputed, and that asking for precedents changes no
+  suggestion or refusal. test/precedents.py times them on a generated history of 100,000.
 - The probabilities, the ranking, and which of the thresholds that would do is chosen. These are
   compared with plain versions. That a probability is from 0 to 1 is checked on every call.
 - Which alternatives are shown, their order and that of the tipping words, the reason that's given
