@@ -1,7 +1,9 @@
 # Notes
 
 ## Open questions
-There are none.
+- Should a precedent's `was` note name a former code that's now retired? The ticket asks for the code,
+  but rule 13 forbids showing it, and the ticket doesn't lift that rule. So for now the note reads
+  `was retired code on 2026-03-01`, and a specialist has to look that day up to learn the code.
 
 ## Rules that must always hold
 1. I'm never offered a code, or an alternative, that doesn't begin a code in my current list.
@@ -19,6 +21,9 @@ There are none.
 11. Every precedent is a real row of my history, and no later shipment has its description.
 12. If I've shipped my description before, its latest approval is my first precedent.
 13. A precedent never shows a code that doesn't begin a code in my current list.
+14. A precedent has a `was` note just if its description was once shipped with a code that it doesn't
+    have on its last day, and the note's date is the latest on which that happened.
+15. That note never changes a suggestion, which precedents I get, or their order.
 
 ## Other rules
 - Descriptions are identical if they have the same words, whatever their case, order, punctuation
@@ -79,3 +84,6 @@ There are none.
   have, then the later date, then the earlier row. A retired code keeps its place.
 - A precedent's description is as written, without surrounding spaces. Its control characters are
   replaced in a paragraph. In CSV they're kept, as they are in the `description` column.
+- A `was` note is about the precedent's own description, even if that's only similar to mine. Of several
+  former codes on the note's day, it gives the file's first. A short code and a longer one below it are
+  different codes here too. A retired one isn't passed over for an older one that's current.
