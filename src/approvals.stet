@@ -2,10 +2,15 @@
 import time { Date }
 import ./history { Shipment }
 
+// A code that a description doesn't have on its last day, and when it was last shipped with it.
+pub data FormerCode { code: Text, date: Date }
+
 pub data Approval {
   shipment: Shipment,
   // The description was approved with another code on the same day.
   is_disputed: Bool,
+  // The latest of the description's former codes, if it has any.
+  former: FormerCode? = none,
 }
 
 // Says that a shipment is in the history, and that no later one has its description.
@@ -49,6 +54,21 @@ fn last_days(shipments: [Shipment]) -> Map<List<Text>, Date> {
   }
 
   days
+}
+
+// Returns the latest former code of each description that has one. In a tie, the first row wins.
+fn former_codes(
+  shipments: [Shipment],
+  last_codes: Map<List<Text>, Set<Text>>,
+) -> Map<List<Text>, FormerCode> {
+  var latest = Map<List<Text>, FormerCode>()
+  for shipment in shipments {
+    if shipment.words.is_empty() or last_codes[shipment.words].has(shipment.code) { continue }
+    if latest.get(shipment.words) is some(former) and former.date >= shipment.date { continue }
+    latest[shipment.words] = FormerCode { code: shipment.code, date: shipment.date }
+  }
+
+  latest
 }
 
 // Returns the first row for each code of a description's last day, in the file's order.
@@ -106,7 +126,12 @@ pub fn standing(shipments: [Shipment]) -> List<Approval> {
     if last_codes.get(row.words) is some(own) { two_codes_are_a_dispute(own, row, shipments) }
   }
 
-  kept.map(shipment => Approval { shipment, is_disputed: last_codes[shipment.words].size > 1 })
+  formers = former_codes(shipments, last_codes)
+  kept.map(shipment => Approval {
+    shipment,
+    is_disputed: last_codes[shipment.words].size > 1,
+    former: formers.get(shipment.words),
+  })
 }
 
 proof fn two_codes_are_a_dispute(codes: Set<Text>, row: Shipment, shipments: [Shipment]) {

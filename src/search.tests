@@ -1,3 +1,4 @@
+import ./approvals { FormerCode }
 import ./helpers { shipment }
 import ./words { words_of }
 
@@ -27,7 +28,14 @@ test "the order is by shared weight, then other words, then date, then row" {
   expect found(shipments, "white bath towel", limit) == expected.first_items(limit)
 }
 
-// This follows the ticket's words, and shares nothing with the code.
+// These two follow the tickets' words, and share nothing with the code.
+fn plain_former(same: [Shipment], last: Shipment) -> FormerCode? {
+  last_codes = same.filter(row => row.date == last.date).map(row => row.code)
+  left = same.filter(row => not last_codes.has(row.code))
+  latest = try left.first_where(row => left.all(other => other.date <= row.date))
+  FormerCode { code: latest.code, date: latest.date }
+}
+
 fn plain_closest(shipments: [Shipment], words: [Text]) -> List<Approval> {
   descriptions = Set.of(shipments.map(row => row.words).filter(own => not own.is_empty())).keys()
   weights = Map.of(words, word => {
@@ -51,7 +59,7 @@ fn plain_closest(shipments: [Shipment], words: [Text]) -> List<Approval> {
     is_disputed = same.any(other => other.date == row.date and other.code != row.code)
     weight = row.words.sum(word => weights.get(word) else 0)
     if total > 0 and weight * 3 >= total * 2 {
-      close.push((weight, Approval { shipment: row, is_disputed }))
+      close.push((weight, Approval { shipment: row, is_disputed, former: plain_former(same, row) }))
     }
   }
 
