@@ -91,7 +91,8 @@ of your description's weight. The closest comes first. NOTES.md gives the weight
 | `lacks:` | it doesn't have these words of yours |
 | `disputed` | its description has several codes on its last day, and each is a precedent |
 | `against the suggestion` | its code is current, and neither that nor the suggestion begins the other |
-| `retired code`, in place of the code | its code doesn't begin one in the current list |
+| `was 6302.60 on 2026-03-01` | its description was once shipped with a code that it doesn't have on its last day, and this is the latest such shipment |
+| `retired code`, in place of its code or the one after `was` | that code doesn't begin one in the current list |
 
 With `--csv`, each row ends with `precedent_1_code`, `precedent_1_date`, `precedent_1_description`
 and `precedent_1_notes`, and so on up to N. Unused ones are empty.

@@ -77,8 +77,8 @@ pub fn text(description: Str, found: Suggestion, list: CodeList) -> Text {
 
 fn table_of(rows: [List<Text>]) -> Text { unicode.format_table(rows, [:left, :left, :right]) }
 
-fn shown_code(precedent: Precedent) -> Text {
-  if precedent.code is some(code) { dotted(code) } else { "retired code" }
+fn shown_code(current: Text?) -> Text {
+  if current is some(code) { dotted(code) } else { "retired code" }
 }
 
 fn notes_on(precedent: Precedent, found: Suggestion) -> Text {
@@ -92,6 +92,7 @@ fn notes_on(precedent: Precedent, found: Suggestion) -> Text {
     notes.push("against the suggestion")
   }
 
+  if precedent.was is some(was) { notes.push("was {shown_code(was.code)} on {was.date}") }
   notes.join("; ")
 }
 
@@ -101,7 +102,7 @@ pub fn precedent_lines(precedents: [Precedent], found: Suggestion) -> Text {
 
   var output = ""
   for precedent in precedents {
-    code = shown_code(precedent)
+    code = shown_code(precedent.code)
     description = printf.replace_control_chars(precedent.description)
     notes = notes_on(precedent, found)
     output.add("  Precedent: {code}, {precedent.date}, \"{description}\" ({notes})\n")
@@ -165,7 +166,8 @@ pub fn precedent_cells(precedents: [Precedent], found: Suggestion, count: Size) 
   var row = List<Text>()
   for at in 0..count {
     if precedents.get(at) is some(shown) {
-      row.extend([shown_code(shown), "{shown.date}", shown.description, notes_on(shown, found)])
+      code = shown_code(shown.code)
+      row.extend([code, "{shown.date}", shown.description, notes_on(shown, found)])
     } else {
       row.extend(["", "", "", ""])
     }

@@ -6,6 +6,9 @@ import ./history { Shipment }
 import ./search { Index, Limit }
 import ./words { words_of }
 
+// A former code, as it's shown. As in a precedent, a retired one is left out.
+pub data Was { code: Text?, date: Date }
+
 pub data Precedent {
   // A retired code is left out here, so that it can't be printed.
   code: Text?,
@@ -15,6 +18,7 @@ pub data Precedent {
   is_same: Bool,
   lacking_words: List<Text>,
   is_disputed: Bool,
+  was: Was?,
 }
 
 // Says that a precedent has the row's date and description, and its code unless that's retired.
@@ -24,15 +28,23 @@ spec fn Precedent.shows(self, row: Shipment, list: CodeList) -> Bool {
     and @code == if list.has_branch(row.code) { row.code } else { none }
 }
 
+fn unless_retired(code: Str, list: CodeList) -> Text? {
+  if list.is_current(code) { code } else { none }
+}
+
 fn precedent_of(approval: Approval, words: [Text], list: CodeList) -> Precedent {
   shipment = approval.shipment
   Precedent {
-    code: if list.is_current(shipment.code) { shipment.code } else { none },
+    code: unless_retired(shipment.code, list),
     date: shipment.date,
     description: shipment.description,
     is_same: shipment.words == words,
     lacking_words: words.filter(word => not shipment.words.has(word)),
     is_disputed: approval.is_disputed,
+    was: approval.former.map(former => Was {
+      code: unless_retired(former.code, list),
+      date: former.date,
+    }),
   }
 }
 

@@ -64,7 +64,16 @@ standing = collections.defaultdict(dict)
 for row in rows:
     if row.date == last_days[row.words]:
         standing[row.words].setdefault(row.code, row)
+recoded = collections.defaultdict(list)
+for row in rows:
+    if row.code not in standing[row.words]:
+        recoded[row.words].append(row)
 counts = collections.Counter(word for words in standing for word in words)
+
+
+def was_note(words):
+    former = max(recoded[words], key=lambda row: (row.date, -row.number))
+    return f"was {'retired code' if former.code == RETIRED else former.code} on {former.date}"
 
 
 def plain_cells(words, suggested):
@@ -83,6 +92,8 @@ def plain_cells(words, suggested):
             notes.append("disputed")
         if row.code != RETIRED and not row.code.startswith(suggested):
             notes.append("against the suggestion")
+        if row.words in recoded:
+            notes.append(was_note(row.words))
         code = "retired code" if row.code == RETIRED else f"'{row.code}"
         cells += [code, str(row.date), row.description, "; ".join(notes)]
     return cells + [""] * (4 * LIMIT - len(cells))
@@ -94,3 +105,12 @@ for at, (line, answer) in enumerate(zip(lines, answers)):
         assert answer[9] == str(last_days[words]) and answer[11].startswith("same"), answer
     if at < COMPARED:
         assert answer[8:] == plain_cells(words, answer[1].lstrip("'")), answer
+
+# Few precedents have a former code, so that note is checked on all of them.
+noted = 0
+for answer in answers:
+    for description, notes in zip(answer[10::4], answer[11::4]):
+        own = frozenset(description.split())
+        assert notes.endswith(was_note(own)) if own in recoded else "was" not in notes, answer
+        noted += own in recoded
+assert noted > 0
