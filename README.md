@@ -179,14 +179,17 @@ crash or hang.
 - The approvals that are searched are just the first row for each code of a description's last day,
   leaving out rows with no words. One is disputed just if that day has another code for it.
 - The precedents are the first N of those that share two thirds of the weight, or all of them if there
-  are fewer, with the weights and the order in NOTES.md.
+  are fewer, with the weights and the order in NOTES.md. So a `was` note can't change them.
+- A precedent has a `was` note just if its description was once shipped with a code that it doesn't
+  have on its last day. The note is for the latest such row, or the file's first of several that day.
+  It has that row's date, and has its code just if that begins a code in the list.
 
 ## What's only tested
 
 - Reading the files and options, with the limit of 16 digits, and merging repeated shipments.
 - Splitting a description into words, which includes joining part numbers and "non-".
 - Printing, which includes the report's figures and its lines for withheld branches.
-- A precedent's notes, apart from whether it's disputed, and that asking for precedents changes no
+- A precedent's notes, apart from `disputed` and `was`, and that asking for precedents changes no
   suggestion or refusal. test/precedents.py times them on a generated history of 100,000.
 - The probabilities, the ranking, and which of the thresholds that would do is chosen. These are
   compared with plain versions. That a probability is from 0 to 1 is checked on every call.

@@ -27,6 +27,41 @@ spec fn is_disputed(shipment: Shipment, shipments: [Shipment]) -> Bool {
   any other in shipments { is_same_day(other, shipment) and other.code != shipment.code }
 }
 
+// Says that a row's description doesn't have the row's code on its last day.
+pub spec fn has_former_code(row: Shipment, shipments: [Shipment]) -> Bool {
+  not any other in shipments {
+    other.words == row.words and other.code == row.code and is_latest(other, shipments)
+  }
+}
+
+// Returns the latest of the history's first rows to have these words and a former code, or the
+// first of several on that day.
+pub spec fn former_row(words: [Text], first_rows: [Shipment], shipments: [Shipment]) -> Shipment? {
+  claim if result is some(row) {
+    first_rows.has(row) and row.words == words and has_former_code(row, shipments)
+  }
+
+  claim every row in first_rows {
+    if row.words == words and has_former_code(row, shipments) {
+      result is some(latest) and row.date <= latest.date
+    }
+  }
+
+  last = first_rows.last() else return none
+  above = former_row(words, first_rows[..first_rows.size - 1], shipments)
+  if last.words != words or not has_former_code(last, shipments) { return above }
+  if above is some(row) and row.date >= last.date { above } else { last }
+}
+
+spec fn is_from(former: FormerCode?, source: Shipment?) -> Bool {
+  row = source else return former is none
+  former is some(found) and found.code == row.code and found.date == row.date
+}
+
+pub spec fn Approval.has_right_former(self, shipments: [Shipment]) -> Bool {
+  is_from(@former, former_row(@shipment.words, shipments, shipments))
+}
+
 // Returns those of the history's first rows that stand.
 spec fn rows_that_stand(first_rows: [Shipment], shipments: [Shipment]) -> [Shipment] {
   last = first_rows.last() else return []
@@ -61,8 +96,22 @@ fn former_codes(
   shipments: [Shipment],
   last_codes: Map<List<Text>, Set<Text>>,
 ) -> Map<List<Text>, FormerCode> {
+  proved require every row in shipments {
+    row.words.is_empty()
+      or (last_codes.get(row.words) is some(codes)
+        and codes.has(row.code) != has_former_code(row, shipments))
+  }
+
+  claim every words: List<Text> {
+    words.is_empty() or is_from(result.get(words), former_row(words, shipments, shipments))
+  }
+
   var latest = Map<List<Text>, FormerCode>()
-  for shipment in shipments {
+  for at, shipment in shipments {
+    invariant every words: List<Text> {
+      words.is_empty() or is_from(latest.get(words), former_row(words, shipments[..at], shipments))
+    }
+
     if shipment.words.is_empty() or last_codes[shipment.words].has(shipment.code) { continue }
     if latest.get(shipment.words) is some(former) and former.date >= shipment.date { continue }
     latest[shipment.words] = FormerCode { code: shipment.code, date: shipment.date }
@@ -77,6 +126,8 @@ pub fn standing(shipments: [Shipment]) -> List<Approval> {
   claim every approval in result {
     approval.is_disputed == is_disputed(approval.shipment, shipments)
   }
+
+  claim every approval in result { approval.has_right_former(shipments) }
 
   // No overruled code comes back, and no description is lost.
   claim every approval in result { is_latest(approval.shipment, shipments) }

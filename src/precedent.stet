@@ -1,6 +1,6 @@
 // A close past approval, as it's shown beside an answer. It's a record, and isn't a suggestion.
 import time { Date }
-import ./approvals { Approval, is_latest }
+import ./approvals { Approval, former_row, has_former_code, is_latest }
 import ./codes { CodeList }
 import ./history { Shipment }
 import ./search { Index, Limit }
@@ -26,6 +26,10 @@ spec fn Precedent.shows(self, row: Shipment, list: CodeList) -> Bool {
   @date == row.date
     and @description == row.description
     and @code == if list.has_branch(row.code) { row.code } else { none }
+}
+
+spec fn Was.shows(self, row: Shipment, list: CodeList) -> Bool {
+  @date == row.date and @code == if list.has_branch(row.code) { row.code } else { none }
 }
 
 fn unless_retired(code: Str, list: CodeList) -> Text? {
@@ -77,6 +81,34 @@ pub fn Finder.find(self, description: Str, list: CodeList) -> List<Precedent> {
 
   claim every precedent in result {
     if precedent.code is some(code) { list.has_code_under(code) }
+  }
+
+  claim every precedent in result {
+    if former_row(words_of(precedent.description), shipments, shipments) is some(row) {
+      precedent.was is some(was) and was.shows(row, list)
+    } else {
+      precedent.was is none
+    }
+  }
+
+  // No change of code goes unnoted, or is later than its note says.
+  claim every precedent in result {
+    every row in shipments {
+      if row.words == words_of(precedent.description) and has_former_code(row, shipments) {
+        precedent.was is some(was) and row.date <= was.date
+      }
+    }
+  }
+
+  // No note is made up, or shows a retired code.
+  claim every precedent in result {
+    if precedent.was is some(was) {
+      (any row in shipments {
+        was.shows(row, list)
+          and row.words == words_of(precedent.description)
+          and has_former_code(row, shipments)
+      }) and if was.code is some(code) { list.has_code_under(code) }
+    }
   }
 
   words = words_of(description)

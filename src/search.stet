@@ -17,6 +17,7 @@ pub type Index {
 }
   claim lists_words(@positions, @approvals)
   claim every approval in @approvals { is_latest(approval.shipment, @shipments()) }
+  claim every approval in @approvals { approval.has_right_former(@shipments()) }
   claim every shipment in @shipments() {
     shipment.words.is_empty()
       or any approval in @approvals { approval.shipment.words == shipment.words }
@@ -193,6 +194,7 @@ pub fn Index.closest(self, words: [Text], limit: Limit) -> List<Approval> {
   claim result.size == best.size
     and every at, rank in best { result[at] == @approvals[rank.position] }
   claim every approval in result { is_latest(approval.shipment, @shipments()) }
+  claim every approval in result { approval.has_right_former(@shipments()) }
   claim if not words.is_empty() and any shipment in @shipments() { shipment.words == words } {
     result.first() is some(first) and first.shipment.words == words
   }
