@@ -97,8 +97,8 @@ of your description's weight. The closest comes first. NOTES.md gives the weight
 With `--csv`, each row ends with `precedent_1_code`, `precedent_1_date`, `precedent_1_description`
 and `precedent_1_notes`, and so on up to N. Unused ones are empty.
 
-With 100,000 different shipments, precedents for 10,000 lines add 2 to 5 seconds. With a million,
-they add 20 to 100 seconds, and the run takes about 2 GB. It's slowest if most descriptions share words.
+With 100,000 different shipments, precedents for 10,000 lines add 2 to 9 seconds. With a million,
+they add 20 to 120 seconds, and the run takes about 2 GB. It's slowest if most descriptions share words.
 
 ## Unknown words
 
