@@ -127,29 +127,37 @@ A specialist still has the last word.
 
 The proofs begin with the history and the list as they were read, and end with the suggestion and its
 precedents before they're printed. They cover every history and description, but only runs that don't
-crash or hang.
+crash or hang. They show that the rules below are kept, and not that a suggested code is right.
+
+Two descriptions count as the same if they have the same words, ignoring order, bare numbers and filler
+such as "in". So "tuna in oil" and "tuna oil" are one description, while "towel PO-101" and
+"towel PO-102" are two. An *example* is a description with its code. It counts once, and has the date
+of its first shipment. Finding the words and merging shipments into examples are only tested.
 
 **Learning**
 - The examples from the first test day on are the tests. Every other one is trained on, once, unless
-  its description is tested. Learning is only refused with under two dates, or nothing on one side.
+  its description is tested.
+- Learning is only refused if the examples have fewer than two dates, or there's nothing to train on
+  or nothing to test with.
 - Without `--test-from`, at least twice as many examples come before the first test day as after it.
-- No description's words are in both training and testing, and every test example is dated later
-  than every training example.
+  That day's own examples are tests too, so a busy day can still leave little to train on.
+- No description is in both training and testing, and every test example is dated later than every
+  training example.
 - Each branch has counted exactly the training examples under it, and exactly their words. So a word
   is known if and only if a training example has it.
 - The branches that compete at a fork are just those directly below it that have a training example.
 
 **Thresholds**
+- Each test takes the steps that a suggestion would, and is right at a depth just if its approved code
+  begins with the branch that it steps to. It counts once at each depth, unless its suggestion stops on
+  the way, has already reached the whole of its approved code, or would step to a withheld branch.
 - A branch is withheld just if at least 5 tests would be tried on it and fewer than half of those are
-  right, and the counts that are kept for it are those.
-- A depth's outcomes are the steps that suggestions would try there for the test examples, one for
-  each, and right just when the approved code begins with that prefix. A test is only left out if
-  its suggestion stops on the way, has already reached the whole of its approved code, or would step
-  to a withheld branch.
-- A depth's threshold is above 50%, enough of its outcomes pass it, and the required share of those
-  is right. A depth only goes without one if no threshold would do.
-- If any suggestion goes to a depth, then so do the suggestions for at least 20 test examples, and
-  the required share of those is right. That leaves out any that go on below a short approved code.
+  right.
+- A depth's threshold is above 50%, at least 20 tests pass it (or enough to allow one miss, if that's
+  more), and those meet `--accuracy`. A depth only goes without one if no threshold would do.
+- If any suggestion goes to a depth, then so do the suggestions for at least 20 tests, and those meet
+  `--accuracy`. That leaves out any that go on below a short approved code. The accuracy is for the
+  whole depth, so one branch may do much worse.
 
 **Suggestions**
 - Every suggestion and alternative begins a code in the list, and has at least the minimum number
@@ -160,16 +168,17 @@ crash or hang.
 - A suggestion never stops early. It steps to the branch that's ranked first whenever that is
   current, has enough examples, meets the rules about words in NOTES.md, isn't withheld and passes
   its threshold. The ranking and the confidences are only tested.
-- A step's tipping words are just the description's words that were seen under its branch, and pass
-  one of two tests. Either the word's smoothed rate there is at least twice that in the branch that's
-  ranked second. Or that branch never had it, the minimum number of the step's examples do, and its
-  share of the step's examples is at least twice its share in the fork's other branches together.
+- A word of the description tips a step just if the chosen branch has had it, and either:
+  - the model makes it at least twice as likely there as in the runner-up, or
+  - the runner-up never had it, at least `--min-examples` of the chosen branch's examples do, and it's
+    at least twice as common there as in the competing branches together.
 - A description with no word from the training examples gets no suggestion and no alternatives.
 - If a description has a word with no digit that no training example has, any suggestion's chapter
   rests on two different words of the description that training examples do have. Both are among
   that step's tipping words, unless training has only one chapter.
 - Beside such a word, each step below the chapter either has a tipping word, or goes to the only
-  branch that the list has there.
+  branch that the list has there. Any tipping word will do, even one that has no bearing on the code,
+  as when "ankle" tips socks to cotton.
 
 **Precedents**
 - Every precedent has the date and description of a row of the history, and no later shipment has its
@@ -178,8 +187,8 @@ crash or hang.
 - A precedent has its row's code if that begins a code in the list, and otherwise has none.
 - The approvals that are searched are just the first row for each code of a description's last day,
   leaving out rows with no words. One is disputed just if that day has another code for it.
-- The precedents are the first N of those that share two thirds of the weight, or all of them if there
-  are fewer, with the weights and the order in NOTES.md. So a `was` note can't change them.
+- The precedents are the first N of those that share at least two thirds of the weight, or all of them
+  if there are fewer, with the weights and the order in NOTES.md. So a `was` note can't change them.
 - A precedent has a `was` note just if its description was once shipped with a code that it doesn't
   have on its last day. The note is for the latest such row, or the file's first of several that day.
   It has that row's date, and has its code just if that begins a code in the list.
