@@ -9,6 +9,7 @@ import ./model { MinExamples, Model, Step }
 import ./split { Split, is_tested }
 import ./suggestion { Suggestion }
 import ./threshold { Accuracy }
+import ./tree { sightings_in }
 import ./words { words_of }
 
 pub data Policy { accuracy: Accuracy, min_examples: MinExamples, test_from: Date? }
@@ -83,6 +84,22 @@ spec fn Advisor.points_to(self, word: Text, chapter: Step) -> Bool {
   @was_trained_on(word) and (chapter.tipping_words.has(word) or @model.tree.child_count("") == 1)
 }
 
+// Counts the training examples under a prefix that have the word. None has it twice.
+spec fn Advisor.sightings(self, prefix: Str, word: Text) -> Int {
+  @examples.training.sum(example => sightings_in(example, prefix, word))
+}
+
+// Says that a word with no digit was never trained on under a heading, and mostly under one other.
+spec fn Advisor.is_foreign(self, word: Text, heading: Str) -> Bool {
+  not word.chars.any(c => c.is_digit())
+    and (every example in @examples.training {
+      not (is_under(example.code, heading) and example.words.has(word))
+    })
+    and any other: Text {
+      other.size == 4 and 2 * @sightings(other, word) > @sightings("", word)
+    }
+}
+
 pub fn Advisor.suggest(self, description: Str) -> Suggestion {
   claim every step in result.steps { @may_offer(step.to.prefix) }
   claim every other in result.alternatives { @may_offer(other.prefix) }
@@ -132,6 +149,17 @@ pub fn Advisor.suggest(self, description: Str) -> Suggestion {
   } {
     every depth in 1..result.steps.size {
       not @model.is_by_habit(result.steps[depth - 1].to.prefix, result.steps[depth])
+    }
+  }
+
+  // Beside a word that's foreign to the heading, no step below it picks among listed branches.
+  claim every depth in 2..result.steps.size {
+    if any word in words_of(description) { @is_foreign(word, result.steps[1].to.prefix) } {
+      every branch: Text {
+        if @model.list.has_child(result.steps[depth - 1].to.prefix, branch) {
+          branch == result.steps[depth].to.prefix
+        }
+      }
     }
   }
 

@@ -68,7 +68,7 @@ pub spec fn Tree.is_backed_by(self, examples: [Example]) -> Bool {
     }
 }
 
-spec fn sightings_in(example: Example, prefix: Str, word: Text) -> Int {
+pub spec fn sightings_in(example: Example, prefix: Str, word: Text) -> Int {
   if is_under(example.code, prefix) { example.words.count_of(word) } else { 0 }
 }
 
