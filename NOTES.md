@@ -24,6 +24,8 @@
 14. A precedent has a `was` note just if its description was once shipped with a code that it doesn't
     have on its last day, and the note's date is the latest on which that happened.
 15. That note never changes a suggestion, which precedents I get, or their order.
+16. If my description has a word that's foreign to its heading, no step below that heading picks one
+    of several listed branches.
 
 ## Other rules
 - Descriptions are identical if they have the same words, whatever their case, order, punctuation
@@ -63,8 +65,10 @@
   be an alternative.
 - The report ends with the withheld branches, in tariff order. A depth where no test is tried has no
   row, even if that's because its branches were withheld.
-- The last reasons to be judged are, in order, that a chapter rests on one word, that a branch is
-  withheld, and the two about thresholds.
+- In judging whether a word is foreign, an example whose code is just a chapter counts among those
+  that have the word, and is under no heading. Rare and retired headings count like any other.
+- The last reasons to be judged are, in order, that a chapter rests on one word, that a word is
+  foreign, that a branch is withheld, and the two about thresholds.
 - A confidence is in the whole prefix. There are up to 3 alternatives, each of 0.1% or more, and up
   to 3 tipping words for each step.
 - A threshold is above 50%, and is lowered only past tests that meet the accuracy on their own. If

@@ -112,12 +112,23 @@ A step that's marked "(the only branch used)" rests on the history, and on no wo
 so far were cotton, "socks" gets the code for cotton ones. But below the chapter, if the list has
 other branches, an unknown word with no digit stops that step. So "silk ankle socks" stops at 6115.
 
+## Foreign words
+
+A word with no digit from 0 to 9 is *foreign* to a heading (four digits) if no training example under
+that heading has it, and more than half of those that have it are under one other heading. It stops any
+step below that heading where the list has several branches. So "organic wool T-shirt" stops at 6109, as
+`6109 has never been used with: wool`. The reason lists all such words, sorted. A test shipment that one
+stops isn't counted as tried at that depth.
+
 ## Limits
 
 A specialist still has the last word.
 - A new brand can stop a step as "silk" does, so "Acme cotton socks" stops at 6115. Beside a single
   telling word, as in "Acme handbag", it gets only alternatives.
 - Unfamiliar goods with two telling words, such as "men's wool coat", can get a wrong code.
+- Only a foreign word, below the heading, outweighs tipping words. So "plastic hex bolt" gets steel
+  bolts, and a single example of new goods doesn't protect them from a wrong code.
+- A brand that's mostly used on one heading can be foreign to another.
 - "non-leather" is a word of its own, but "faux leather" reads as leather.
 - A blend's percentages aren't read, so "80% cotton 20% polyester" is the same description as
   "20% cotton 80% polyester".
@@ -179,6 +190,8 @@ of its first shipment. Finding the words and merging shipments into examples are
 - Beside such a word, each step below the chapter either has a tipping word, or goes to the only
   branch that the list has there. Any tipping word will do, even one that has no bearing on the code,
   as when "ankle" tips socks to cotton.
+- If a description has a word that's foreign to its suggestion's heading, each step below that heading
+  goes to the only branch that the list has there. No other word is taken for a foreign one.
 
 **Precedents**
 - Every precedent has the date and description of a row of the history, and no later shipment has its

@@ -163,7 +163,27 @@ pub fn Advisor.suggest(self, description: Str) -> Suggestion {
     }
   }
 
-  suggestion.suggest(@model, @levels, words_of(description))
+  words = words_of(description)
+
+  // The model's counts are those of the training examples, so its rules carry over to them.
+  proof {
+    prove every prefix: Text {
+      if @model.is_fit_to_offer(prefix) { @may_offer(prefix) }
+    }
+
+    prove every word in words { @model.tree.knows(word) == @was_trained_on(word) }
+  }
+
+  found = suggestion.suggest(@model, @levels, words)
+  prove every depth in 2..found.steps.size {
+    if any word in words { @is_foreign(word, found.steps[1].to.prefix) } {
+      @model.has_foreign_word(found.steps[depth - 1].to.prefix, words)
+    }
+  } by {
+    foreign_words_are_found(self, found.steps, depth - 1, words)
+  }
+
+  found
 }
 
 // Says whether a suggestion is right at a depth. That's none if it doesn't go so deep, or if it has
@@ -210,4 +230,12 @@ pub proof fn no_depth_fails_the_tests(
       and found.steps.get(depth) is some(step) {
     sound_level_is_accurate(learned, depth, policy.accuracy)
   }
+}
+
+// The model takes a word for foreign just if the training examples make it so.
+pub proof fn foreign_by_the_examples(learned: Advisor, word: Text, heading: Text) {
+  claim learned.model.is_foreign(word, heading) == learned.is_foreign(word, heading)
+
+  unfold learned.model.tree.has_home(word)
+  prove learned.sightings("", word) >= 0
 }

@@ -24,6 +24,7 @@ fn reason(stop: Stop) -> Text {
       "only {dotted(prefix)} has been used here, and never with: {words.join(", ")}"
     :only_one_word(prefix, word) =>
       "only one word, {word}, points to {dotted(prefix)}, and an unknown word may name the goods"
+    :foreign_words(heading, words) => "{heading} has never been used with: {words.join(", ")}"
     :withheld(prefix, score) => score.explain(prefix)
     :no_threshold(digits) => "testing hasn't shown that {digits} digits can be trusted"
     :below_threshold(candidate, lowest) => {

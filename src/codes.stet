@@ -5,6 +5,8 @@ import ./sheet
 // The digits that each level of the tree adds.
 pub const level_digits = 2
 
+pub const heading_digits = 4
+
 const max_digits = 16
 
 // Reads a code such as 6109.10.00 or 6109 10 00.
@@ -61,6 +63,15 @@ pub fn parent(prefix: Str) -> Str {
   }
 
   prefix[..prefix.size - level_digits]
+}
+
+// Returns the heading that a branch is at or below. A chapter and the root have none.
+pub fn heading(prefix: Str) -> Str? {
+  claim every above: Text {
+    (above.size == 4 and prefix.starts_with(above)) == (result == above)
+  }
+
+  if prefix.size < heading_digits { none } else { prefix[..heading_digits] }
 }
 
 // Writes a code as a tariff does, as in 6109.10.00.

@@ -12,13 +12,17 @@ pub type Model {
   pub readonly tree: Tree,
   pub readonly list: CodeList,
   pub readonly min_examples: MinExamples,
+  // These are found once, so that no step has to search the headings.
+  words_with_homes: Set<Text>,
 }
+  claim every word: Text { @words_with_homes.has(word) == @tree.has_home(word) }
 
 pub fn Model.new(training: [Example], take list: CodeList, min_examples: MinExamples) -> Model {
   claim result.tree.is_backed_by(training)
   claim identical(result.list, old list) and result.min_examples == min_examples
 
-  Model { tree: tree.train(training), list, min_examples }
+  trained = tree.train(training)
+  Model { words_with_homes: trained.words_with_homes(), tree: trained, list, min_examples }
 }
 
 // The confidence is in the whole prefix, and not just in its last two digits.
@@ -40,6 +44,7 @@ pub type Stop =
   | nothing_tips
   | stray_words(prefix: Text, words: List<Text>)
   | only_one_word(prefix: Text, word: Text)
+  | foreign_words(heading: Text, words: List<Text>)
   | withheld(prefix: Text, Score)
   | no_threshold(digits: Int)
   | below_threshold(Candidate, Confidence)
@@ -102,6 +107,45 @@ fn Model.lone_word(self, words: [Text], tipping_words: [Text]) -> Text? {
   if telling.all(word => word == first) { first } else { none }
 }
 
+// Says that a heading has never had a word, whose home is another heading.
+pub fn Model.is_foreign(self, word: Text, heading: Str) -> Bool {
+  claim result
+    == (@tree.has_home(word)
+      and not @tree.has_seen(heading, word)
+      and every c in word.chars { c is not '0'..='9' })
+
+  @words_with_homes.has(word)
+    and not @tree.has_seen(heading, word)
+    and not word.chars.any(c => c.is_digit())
+}
+
+// Says that a fork is at or below a heading to which one of the words is foreign.
+pub spec fn Model.has_foreign_word(self, parent: Str, words: [Text]) -> Bool {
+  opaque
+
+  any heading: Text {
+    heading.size == 4
+      and parent.starts_with(heading)
+      and any word in words { @is_foreign(word, heading) }
+  }
+}
+
+// A fork is blind to a word that it never had, so "organic wool T-shirt" would otherwise read as
+// "organic T-shirt", and get the code for cotton.
+fn Model.stop_for_foreign_words(self, parent: Str, words: [Text]) -> Stop? {
+  claim (result is not none) == @has_foreign_word(parent, words)
+
+  heading = try codes.heading(parent)
+  foreign = words.filter(word => @is_foreign(word, heading))
+  if foreign.is_empty() { none } else { :foreign_words(heading, foreign) }
+}
+
+// What every step below the heading has to satisfy.
+pub spec fn Model.heeds_foreign_words(self, parent: Str, branch: Str, words: [Text]) -> Bool {
+  not @has_foreign_word(parent, words)
+    or not any other: Text { other != branch and @list.has_child(parent, other) }
+}
+
 // Says that a word tipped the step to a chapter. Any known word will do if it had no rival.
 spec fn Model.points_to(self, word: Text, chapter: Step) -> Bool {
   (chapter.tipping_words.has(word) and @tree.has_seen(chapter.to.prefix, word))
@@ -161,6 +205,7 @@ spec fn Model.supports(self, parent: Str, leader: Str, rival: Candidate?, words:
     and unknown <= known
     and not may_be_unused_branch
     and (parent != "" or unknown == 0 or has_two_words)
+    and @heeds_foreign_words(parent, leader, words)
 }
 
 // Only the leader is ever chosen. If it can't be, the runner-up doesn't take its place.
@@ -229,6 +274,10 @@ pub fn Model.decide(self, parent: Str, candidates: [Candidate], words: [Text]) -
       and words.any(word => @may_name_new_goods(word))
       and @lone_word(words, tipping_words) is some(lone) {
     return :stop(:only_one_word(leader.prefix, lone))
+  }
+
+  if @list.child_count(parent) > 1 and @stop_for_foreign_words(parent, words) is some(reason) {
+    return :stop(reason)
   }
 
   :go(Step { to: leader, tipping_words })

@@ -64,6 +64,14 @@ pub fn suggest(model: Model, levels: [Level], words: [Text]) -> Suggestion {
     model.heeds_unknown_words(result.steps[depth - 1].to.prefix, result.steps[depth], words)
   }
 
+  claim every depth in 1..result.steps.size {
+    model.heeds_foreign_words(
+      result.steps[depth - 1].to.prefix,
+      result.steps[depth].to.prefix,
+      words,
+    )
+  }
+
   unknown_words = words.filter(word => not model.tree.knows(word))
   var steps = List<Step>(), others = List<Candidate>(), reached = root()
   loop {
@@ -83,6 +91,10 @@ pub fn suggest(model: Model, levels: [Level], words: [Text]) -> Suggestion {
 
     invariant every depth in 1..steps.size {
       model.heeds_unknown_words(steps[depth - 1].to.prefix, steps[depth], words)
+    }
+
+    invariant every depth in 1..steps.size {
+      model.heeds_foreign_words(steps[depth - 1].to.prefix, steps[depth].to.prefix, words)
     }
 
     candidates = model.candidates(reached, words)

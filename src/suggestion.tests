@@ -1,5 +1,6 @@
 import ./codes
 import ./helpers { example, small_model, variants }
+import ./history { Example }
 import ./score { Score }
 import ./threshold { Confidence }
 import ./words { words_of }
@@ -200,5 +201,67 @@ test "a few unrelated goods, at any fork, never cost familiar goods their code" 
   model = Model.new(examples, list, 5)
   for (goods, code) in familiar {
     expect suggest(model, levels_at([0, 0, 0]), [goods]).code() == code
+  }
+}
+
+test "a foreign word is the reason ahead of a withheld branch or a missing threshold" {
+  var levels = levels_at([0, 0, none])
+  levels[2].withheld["610910"] = Score { tests: 5, right: 2 }
+  expect suggest(small_model(), levels, words_of("cotton tshirt toy")).stop
+    == :foreign_words("6109", ["toy"])
+}
+
+// 0102 forks at once, and 0103 only after a step to its one listed branch.
+table Approved | digits: Str {
+  chapter_only | "01"
+  heading_only | "0102"
+  hats         | "010210"
+  caps         | "010290"
+  boots        | "01031010"
+  clogs        | "01031090"
+  next_door    | "0104"
+  elsewhere    | "020110"
+}
+
+type Detail = wool | silk | xk200
+type Details = List<Detail> where it.size <= 3
+type OtherRows = List<(Details, Approved)> where it.size <= 8
+
+// There are enough of these to outweigh any details.
+fn telling_words(code: Approved) -> Text {
+  List.filled_by(6, at => "t{code.digits}x{at}").join(" ")
+}
+
+test "whatever the history, just the foreign words stop a step, at the first listed fork" (
+  rows: OtherRows,
+  asked: Details,
+) {
+  var list = codes.CodeList.new(), examples = List<Example>()
+  for code in Approved.all {
+    list.add(code.digits, "")
+    examples += variants(30, telling_words(code), code.digits)
+  }
+
+  for (details, code) in rows {
+    examples.push(example(1, details.map(detail => detail.name).join(" "), code.digits))
+  }
+
+  model = Model.new(examples, list, 5)
+  for (code, heading, fork) in [(Approved.hats, "0102", "0102"), (:boots, "0103", "010310")] {
+    foreign = [Detail.silk, :wool].filter(detail => {
+      uses = rows.filter(row => row.0.has(detail)).map(row => row.1.digits.first_bytes(4))
+      asked.has(detail)
+        and not uses.has(heading)
+        and uses.any(home => home.size == 4 and 2 * uses.count(other => other == home) > uses.size)
+    })
+
+    words = words_of("{telling_words(code)} {asked.map(detail => detail.name).join(" ")}")
+    found = suggest(model, levels_at([0, 0, 0, 0]), words)
+    if foreign.is_empty() {
+      expect found.code() == code.digits
+    } else {
+      expect found.code() == fork
+      expect found.stop == :foreign_words(heading, foreign.map(detail => Text(detail.name)))
+    }
   }
 }

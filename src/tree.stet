@@ -167,6 +167,42 @@ pub fn Tree.has_seen(self, prefix: Str, word: Str) -> Bool {
 
 pub fn Tree.knows(self, word: Str) -> Bool { @has_seen("", word) }
 
+// Says that more than half of the examples that have a word are under one heading, its home.
+pub spec fn Tree.has_home(self, word: Text) -> Bool {
+  opaque
+
+  any heading: Text { @is_home(heading, word) }
+}
+
+spec fn Tree.is_home(self, heading: Str, word: Text) -> Bool {
+  heading.size == 4
+    and @has_seen(heading, word)
+    and 2 * @sightings(heading, word) > @sightings("", word)
+}
+
+fn Tree.words_at_home(self, prefix: Str) -> List<Text> {
+  claim every word: Text { result.has(word) == @is_home(prefix, word) }
+
+  if prefix.size != codes.heading_digits { return [] }
+  @branches[prefix].word_counts.keys()
+    .filter(word => 2 * @word_count(prefix, word) > @word_count("", word))
+}
+
+pub fn Tree.words_with_homes(self) -> Set<Text> {
+  claim every word: Text { result.has(word) == @has_home(word) }
+
+  var found = Set<Text>()
+  for prefix, _ in @branches {
+    invariant every word: Text {
+      found.has(word) == any heading: Text { not _rest.has(heading) and @is_home(heading, word) }
+    }
+
+    found.extend(@words_at_home(prefix))
+  }
+
+  found
+}
+
 pub data Ranked { prefix: Text, probability: F64 }
 
 // Returns the branches directly below `parent`, likeliest first, given that the goods are in it.

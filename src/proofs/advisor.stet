@@ -1,4 +1,5 @@
-// These show that the outcomes which pass a threshold are the verdicts on the tests' suggestions.
+// These show that the outcomes which pass a threshold are the verdicts on the tests' suggestions,
+// and that the model finds the words that the training examples make foreign.
 part of advisor
 
 proof fn sound_level_is_accurate(learned: Advisor, depth: Size, accuracy: Accuracy) {
@@ -59,4 +60,26 @@ proof fn verdict_is_outcome(learned: Advisor, example: Example, depth: Size, low
   )
   claim learned.verdict_on(example, depth)
     == if tried is some(outcome) and outcome.confidence >= lowest { outcome.is_right } else { none }
+}
+
+proof fn foreign_words_are_found(learned: Advisor, steps: [Step], depth: Int, words: [Text]) {
+  require suggestion.is_chain(steps) and 1 <= depth < steps.size
+
+  spec heading = steps[1].to.prefix
+  claim if any word in words { learned.is_foreign(word, heading) } {
+    learned.model.has_foreign_word(steps[depth].to.prefix, words)
+  }
+
+  chain_keeps_its_heading(steps, depth)
+  if words.first_where(word => learned.is_foreign(word, heading)) is some(foreign) {
+    foreign_by_the_examples(learned, foreign, heading)
+  }
+}
+
+proof fn chain_keeps_its_heading(steps: [Step], depth: Int) {
+  require suggestion.is_chain(steps) and 1 <= depth < steps.size
+
+  claim steps[depth].to.prefix.starts_with(steps[1].to.prefix)
+
+  if depth > 1 { chain_keeps_its_heading(steps, depth - 1) }
 }
