@@ -1481,3 +1481,102 @@ test "a test shipment with a foreign word isn't tried below its heading" with sc
       """
   })
 }
+
+const motor_codes = """
+  8501.51,AC motors up to 750 W
+  8501.52,AC motors from 750 W to 75 kW
+  """
+
+test "a measurement isn't taken for its last digits" with scenarios {
+  past = sample_history + """
+    2025-03-01,red AC motor 55kW,8501.52
+    2025-03-01,red AC motor 250W,8501.51
+    2025-03-01,green AC motor 55kW,8501.52
+    2025-03-01,green AC motor 250W,8501.51
+    2025-03-01,navy AC motor 55kW,8501.52
+    2025-03-01,navy AC motor 250W,8501.51
+    2025-03-01,black AC motor 55kW,8501.52
+    2025-03-01,black AC motor 250W,8501.51
+    2025-03-01,white AC motor 55kW,8501.52
+    2025-03-01,white AC motor 250W,8501.51
+    2025-03-01,grey motor 250W,8501.51
+    """
+  asked = "'AC motor 0.55kW' 'AC motor .55kW XK-1.5' 'AC motor 1,250W 0.55' 'AC motor,55kW.'"
+  with_files(past, sample_list + motor_codes, () => {
+    expect tariff("suggest {asked}").stdout == """
+      AC motor 0.55kW
+        Suggestion    8501     99.8%
+        Tipped by     85       99.8%  motor, ac
+                      8501     99.8%  motor, ac
+        Alternatives  8501.51  50.0%  AC motors up to 750 W
+                      8501.52  49.7%  AC motors from 750 W to 75 kW
+        Stops there, as no word sets the likeliest branch apart from the next.
+        Unknown words: 0.55kw
+
+      AC motor .55kW XK-1.5
+        Suggestion    8501     99.8%
+        Tipped by     85       99.8%  motor, ac
+                      8501     99.8%  motor, ac
+        Alternatives  8501.51  50.0%  AC motors up to 750 W
+                      8501.52  49.7%  AC motors from 750 W to 75 kW
+        Stops there, as no word sets the likeliest branch apart from the next.
+        Unknown words: .55kw, xk1.5
+
+      AC motor 1,250W 0.55
+        Suggestion    8501     99.8%
+        Tipped by     85       99.8%  motor, ac
+                      8501     99.8%  motor, ac
+        Alternatives  8501.51  50.0%  AC motors up to 750 W
+                      8501.52  49.7%  AC motors from 750 W to 75 kW
+        Stops there, as no word sets the likeliest branch apart from the next.
+        Unknown words: 1,250w
+
+      AC motor,55kW.
+        Suggestion    8501.52  96.8%  AC motors from 750 W to 75 kW
+        Tipped by     85       99.9%  motor, ac, 55kw
+                      8501     99.9%  motor, ac, 55kw
+                      8501.52  96.8%  55kw
+        Alternatives  8501.51   3.1%  AC motors up to 750 W
+        Stops there, as the current list goes no deeper.
+
+
+      """
+  })
+}
+
+test "one measurement doesn't overrule another that ends in the same digits" with scenarios {
+  past = sample_history + """
+    2026-09-01,motor 0.55kW,8501.51
+    2026-10-01,motor 55kW,8501.52
+    2026-09-02,"motor 1,500W",8501.52
+    2026-10-02,motor 500W,8501.51
+    2026-09-03,motor 1/2HP,8501.51
+    2026-10-03,motor 2HP,8501.52
+    """
+  asked = "'motor 0.55kW' 'motor 1,500W' 'motor ½HP' 'motor 55kW'"
+  with_files(past, sample_list + motor_codes, () => {
+    expect tariff("suggest --precedents 1 {asked}").stdout == """
+      motor 0.55kW
+        No suggestion, as none of its words was seen in training.
+        Unknown words: 0.55kw, motor
+        Precedent: 8501.51, 2026-09-01, "motor 0.55kW" (same)
+
+      motor 1,500W
+        No suggestion, as none of its words was seen in training.
+        Unknown words: 1,500w, motor
+        Precedent: 8501.52, 2026-09-02, "motor 1,500W" (same)
+
+      motor ½HP
+        No suggestion, as none of its words was seen in training.
+        Unknown words: 1/2hp, motor
+        Precedent: 8501.51, 2026-09-03, "motor 1/2HP" (same)
+
+      motor 55kW
+        No suggestion, as none of its words was seen in training.
+        Unknown words: 55kw, motor
+        Precedent: 8501.52, 2026-10-01, "motor 55kW" (same)
+
+
+      """
+  })
+}
