@@ -88,3 +88,28 @@ test "a run is joined whole if it's a part number, and otherwise not at all" (pi
   is_joined = (pieces.has(:number) or pieces.has(:mixed)) and not pieces.has(:too_long)
   expect words_of(texts.join("-")) == words_of(texts.join(if is_joined { "" } else { " " }))
 }
+
+table Mark | text: Str {
+  dot      | "."
+  comma    | ","
+  slash    | "/"
+}
+
+test "a measurement is one word, with its number as it was written" (
+  first: u8?,
+  second: u8,
+  rest: List<(Mark, u8)>,
+) {
+  start = if first is some(digits) { "{digits}" } else { "." }
+  number = "{start}{second}" + rest.map(((mark, digits)) => "{mark.text}{digits}").join("")
+  for description in [
+    "{number}kW motor",
+    "motor {number}kW.",
+    "motor,\u{a0}{number}-kW",
+    "{number}kW-motor",
+  ] {
+    expect words_of(description) == ["{number}kw", "motor"]
+  }
+
+  expect words_of("motor {number}") == ["motor"]
+}
