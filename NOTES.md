@@ -35,6 +35,10 @@
 - A whole run of letters and digits, in pieces joined by single hyphens, is one word without the
   hyphens if some piece has a digit from 0 to 9 and each piece without one has three letters at most.
   So "XK-200" is "xk200", but "shoes-42", "XK-200-navy" and "XK 200" split, and "10-20" is no word.
+- A dot, comma or slash between two digits from 0 to 9 stays in its word, as written, so "0,55kW" and
+  "0.55kW" differ. So does a dot before such a digit, at the start or after any kind of space, as in
+  ".55kW" but not "(.55kW)". "½HP" is "1/2hp", "1½HP" and "1-1/2HP" are "11/2hp", "XK-1.5" is "xk1.5",
+  and a bare "0.55" is no word.
 - The word "non" with a hyphen joins the next piece, as the T of "T-shirt" does. So "non-woven" is
   "nonwoven", but "non leather" and "canon-lens" are two words each.
 - An example is a description with its code. It counts once however often it's shipped, and has the

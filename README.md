@@ -132,6 +132,9 @@ A specialist still has the last word.
 - "non-leather" is a word of its own, but "faux leather" reads as leather.
 - A blend's percentages aren't read, so "80% cotton 20% polyester" is the same description as
   "20% cotton 80% polyester".
+- "0.55kW" and "55kW" are different words, but "0.55 kW" and "55 kW", with spaces, are one description.
+  Different goods with the same words overrule each other as precedents, which is why overruled codes
+  are still learned and tested.
 - A word of up to three letters that's hyphenated to a number, as in "hat-42", reads as a part number.
 
 ## What's proved

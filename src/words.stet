@@ -12,10 +12,38 @@ const max_piece_letters = 3
 // accent.
 fn plain_mark(c: Char) -> Char {
   match c {
-    '™' | '℠' | '\u{1f16a}'..='\u{1f16c}' => ' '
+    '™' | '℠' | '\u{1f16a}'..='\u{1f16c}' => '®'
+    '\u{2215}' => '/'
     '‘' | '’' | '`' | '´' | '\u{2bc}' | '\u{1fef}' | '\u{ff40}' => '\''
     else => c
   }
+}
+
+// Returns the visible characters, with one spelling for each. Normalizing writes ½ with a slash of
+// its own.
+fn plain_chars(description: Str) -> List<Char> {
+  var plain = ""
+  for c in description.chars { plain.push_char(plain_mark(c)) }
+
+  var chars = List<Char>()
+  chars.reserve(plain.size)
+  for c in unicode.fold_full(unicode.nfkc(plain)).chars {
+    if not unicode.is_default_ignorable(c) {
+      chars.push(if c == '\u{2044}' { '/' } else { c })
+    }
+  }
+
+  chars
+}
+
+fn is_number_mark(c: Char) -> Bool { c is '.' | ',' | '/' }
+
+// Says that a character is a mark in a number, as in "0.55kW", "1,500W", "1/2HP" or ".55kW".
+fn is_in_number(chars: [Char], at: Size) -> Bool {
+  if not is_number_mark(chars[at]) { return false }
+  before = chars.get(at - 1) else ' '
+  after = chars.get(at + 1) else ' '
+  after.is_digit() and (before.is_digit() or (chars[at] == '.' and before.is_space()))
 }
 
 // An accent belongs to the word that has been read so far, and can't begin one.
@@ -42,7 +70,8 @@ fn is_part_number(run: Str) -> Bool {
   })
 }
 
-// Takes text that has only hyphens and the characters of words. Some of the words may be empty.
+// Takes text that has only hyphens and the characters of words, so any dot, comma or slash is in a
+// number. Some of the words may be empty.
 fn split_at_hyphens(compound: Str) -> List<Text> {
   runs = compound.split_text("--").map(run => {
     if is_part_number(run) { run.replace("-", "") } else { Text(run) }
@@ -51,7 +80,11 @@ fn split_at_hyphens(compound: Str) -> List<Text> {
   var words = List<Text>(), word = ""
   for c in runs.join("--").chars {
     if c == '-' and joins_next_piece(word) { continue }
-    if is_word_char(c, word) { word.push_char(c) } else { words.push(replace(edit word, "")) }
+    if is_word_char(c, word) or is_number_mark(c) {
+      word.push_char(c)
+    } else {
+      words.push(replace(edit word, ""))
+    }
   }
 
   words.push(word)
@@ -69,15 +102,13 @@ pub fn words_of(description: Str) -> List<Text> {
   claim every at in 1..result.size { result[at - 1] < result[at] }
   claim is_ascending(result)
 
-  var plain = ""
-  for c in description.chars { plain.push_char(plain_mark(c)) }
-
+  chars = plain_chars(description)
   var words = List<Text>(), compound = ""
-  for c in unicode.fold_full(unicode.nfkc(plain)).chars {
-    if c == '\'' or unicode.is_default_ignorable(c) { continue }
+  for at, c in chars {
+    if c == '\'' { continue }
     if c is '-' | '\u{2010}' {
       compound.push('-')
-    } else if is_word_char(c, compound) {
+    } else if is_word_char(c, compound) or is_in_number(chars, at) {
       compound.push_char(c)
     } else {
       add_words(edit words, replace(edit compound, ""))

@@ -113,3 +113,27 @@ test "a measurement is one word, with its number as it was written" (
 
   expect words_of("motor {number}") == ["motor"]
 }
+
+table Measured     | written: Str                 | words: Str {
+  fraction         | "½HP"                        | "1/2hp"
+  other_slashes    | "1\u{2044}2HP 1\u{2215}2HP"  | "1/2hp"
+  mixed_number     | "1½HP 1-1/2HP"               | "11/2hp"
+  wide             | "０．５５ｋＷ"               | "0.55kw"
+  invisible        | "0\u{200e}.\u{200b}55kW"     | "0.55kw"
+  comma_or_dot     | "0,55kW 0.55kW"              | "0,55kw 0.55kw"
+  part_number      | "XK-1.5"                     | "xk1.5"
+  after_a_hyphen   | "motor-0.55kW"               | "0.55kw motor"
+  after_a_tab      | "motor\t.55kW"               | ".55kw motor"
+  after_a_letter   | "motor.55kW"                 | "55kw motor"
+  after_a_mark     | "(.55kW) motor™.55kW ..55kW" | "55kw motor"
+  only_a_dot_leads | ",55kW /55kW"                | "55kw"
+  two_marks        | "1..5kW 1,.5kW 6'/5kW"       | "5kw"
+  before_a_letter  | "M8,nut M8/M10."             | "m10 m8 nut"
+  other_digits     | "٠.٥kW"                      | "٥kw"
+  bare             | "0.55 .5 1,500 ½ 1.5-2.5"    | ""
+}
+
+test "a dot, a comma or a slash only stays in a word if it's in a number" {
+  case = each(Measured.all)
+  expect words_of(case.written).join(" ") == case.words
+}
