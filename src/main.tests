@@ -1580,3 +1580,43 @@ test "one measurement doesn't overrule another that ends in the same digits" wit
       """
   })
 }
+
+fn refuses_repeat(ran: CommandResult, option: Str) -> Bool {
+  ran.exit_code == 2 and ran.stdout == "" and ran.stderr.contains("{option} was given twice")
+}
+
+test "a second history is refused, and doesn't replace the first" with scenarios {
+  towels = """
+    date,description,code
+    2025-03-01,terry towel,6302.60
+    2025-09-01,terry bath towel,6302.60
+    """
+  shirts = """
+    date,description,code
+    2026-03-01,cotton T-shirt,6109.10
+    2026-09-01,red cotton T-shirt,6109.10
+    """
+  with_files(towels, "code\n6109.10\n6302.60\n", () => {
+    write_file("b", shirts)
+    ran = run_command("suggest --history h --history b --codes c --precedents 1 'terry towel'")
+    expect refuses_repeat(ran, "--history")
+  })
+}
+
+test "any option is refused a second time, on either side of the command" with scenarios {
+  once = "--accuracy 95 --min-examples 5 --test-from 2026-09-01"
+  again = [
+    "--history=h", "--codes=c", "--accuracy=95", "--min-examples=6", "--test-from=2026-08-01",
+  ]
+  with_tool(() => {
+    expect tariff("{once} suggest bolt --csv --precedents 1").exit_code == 0
+    for option in again {
+      expect refuses_repeat(tariff("{once} {option} report"), option.cut('=').0)
+    }
+
+    for option in again[..] + ["--csv", "--precedents=1"] {
+      ran = tariff("{once} suggest bolt --csv --precedents 1 {option}")
+      expect refuses_repeat(ran, option.cut('=').0)
+    }
+  })
+}
