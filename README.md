@@ -51,7 +51,8 @@ such as `Withheld: 6110 was right in only 0 of its 5 tests.`
 | `--test-from DATE` | the first day to test with. By default the last quarter of the examples is tested |
 | `--precedents N` | for `suggest`: show up to N close past approvals for each description, from 1 to 10 |
 
-A code has 16 digits at most, and a longer one in either file is a mistake.
+An option that's given twice is a wrong option, even with the same value. A code has 16 digits at most,
+and a longer one in either file is a mistake.
 
 It exits with 1 for a mistake in the data, and with 2 for a wrong option, a file that can't be read
 or output that can't be written. It saves nothing and learns afresh on each run, so it's never behind

@@ -120,8 +120,21 @@ fn run(options: Options) {
   }
 }
 
+fn read_options() -> Options {
+  options = cli.read<Options>("tariff", reject_repeats: true)
+
+  // That only rejects options that take a value. Whatever follows "--" is a description.
+  arguments = Env.args()
+  options_end = arguments.find_where(argument => argument == "--") else arguments.size
+  if arguments[..options_end].count(argument => argument == "--csv") > 1 {
+    fail cli.invalid("tariff", "--csv was given twice")
+  }
+
+  options
+}
+
 fn main() -> u8 {
-  options = cli.read<Options>("tariff") catch e { return cli.report(e) }
+  options = read_options() catch e { return cli.report(e) }
   run(options) catch failure {
     return match failure {
       BadInput(bad) => io.report(1, "tariff: {system.unquoted_line(bad.message)}")

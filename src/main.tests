@@ -117,7 +117,8 @@ test "a history that can't be split is refused" with scenarios {
 
 test "a bad file or option is named" with scenarios {
   with_tool(() => {
-    expect tariff("report --codes x") == refusal(2, "\"x\": no such file or folder")
+    expect run_command("report --history h --codes x")
+      == refusal(2, "\"x\": no such file or folder")
     expect tariff(
       "report {each("--accuracy 100", "--min-examples 0", "--test-from soon")}"
     ).exit_code == 2
@@ -1610,6 +1611,7 @@ test "any option is refused a second time, on either side of the command" with s
   ]
   with_tool(() => {
     expect tariff("{once} suggest bolt --csv --precedents 1").exit_code == 0
+    expect tariff("suggest --csv bolt bolt -- --csv --csv").exit_code == 0
     for option in again {
       expect refuses_repeat(tariff("{once} {option} report"), option.cut('=').0)
     }

@@ -3,9 +3,10 @@
 set -eu
 
 examples=$(dirname "$0")/../examples
+history=$examples/history.csv
 
 tariff() {
-  "$PROGRAM" --history "$examples/history.csv" --codes "$examples/codes.csv" "$@"
+  "$PROGRAM" --history "$history" --codes "$examples/codes.csv" "$@"
 }
 
 expect_code() {
@@ -31,5 +32,6 @@ expect_code "socks" 6115.95
 
 # The order of the history's rows doesn't matter.
 tariff report > expected
-{ head -n 1 "$examples/history.csv"; tail -n +2 "$examples/history.csv" | sort -r; } > reversed.csv
-tariff report --history reversed.csv | diff expected -
+{ head -n 1 "$history"; tail -n +2 "$history" | sort -r; } > reversed.csv
+history=reversed.csv
+tariff report | diff expected -
