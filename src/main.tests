@@ -1622,3 +1622,78 @@ test "any option is refused a second time, on either side of the command" with s
     }
   })
 }
+
+const longer_codes = """
+  2026-09-01,whisk,7323.93.00
+  2026-09-01,ladle,3924.10.00.10
+  2026-10-01,ladle,7323.93
+  2026-09-01,handset,8517.12.00
+  2026-09-01,cotton T-shirt MX-5,6109.90.20
+  2026-09-01,sieve,7323.93.10
+  2026-09-01,sieve,7323.93.90
+  2026-09-01,clutch,4202.29.90
+  """
+
+test "a precedent whose code goes on below the list is under the listed one" with scenarios {
+  asked = "whisk ladle handset 'cotton T-shirt MX-5' sieve clutch"
+  with_files(sample_history + longer_codes, sample_list + "4202.29.10,Handbags of beads", () => {
+    expect tariff("suggest --precedents 2 {asked}").stdout == """
+      whisk
+        No suggestion, as none of its words was seen in training.
+        Unknown words: whisk
+        Precedent: under 7323.93, 2026-09-01, "whisk" (same)
+
+      ladle
+        No suggestion, as none of its words was seen in training.
+        Unknown words: ladle
+        Precedent: 7323.93, 2026-10-01, "ladle" (same; was under 3924.10 on 2026-09-01)
+
+      handset
+        No suggestion, as none of its words was seen in training.
+        Unknown words: handset
+        Precedent: retired code, 2026-09-01, "handset" (same)
+
+      cotton T-shirt MX-5
+        Suggestion    6109.10  98.8%  T-shirts of cotton
+        Tipped by     61       99.9%  cotton, tshirt
+                      6109     99.2%  tshirt
+                      6109.10  98.8%  cotton
+        Alternatives  6115      0.5%  Socks and hosiery
+                      6109.90   0.3%  T-shirts of other materials
+                      6110      0.1%  Sweaters and pullovers
+        Stops there, as the current list goes no deeper.
+        Unknown words: mx5
+        Precedent: under 6109.90, 2026-09-01, "cotton T-shirt MX-5" (same; against the suggestion)
+
+      sieve
+        No suggestion, as none of its words was seen in training.
+        Unknown words: sieve
+        Precedent: under 7323.93, 2026-09-01, "sieve" (same; disputed)
+        Precedent: under 7323.93, 2026-09-01, "sieve" (same; disputed)
+
+      clutch
+        Suggestion    4202     95.7%  Bags and cases
+        Tipped by     42       95.7%  clutch
+                      4202     95.7%  (the only branch used)
+        Alternatives  4202.22  63.4%  Handbags of plastic sheeting or textile
+                      4202.21  32.2%  Handbags of leather
+                      61        1.1%  Knitted clothing
+        Stops there, as no word sets the likeliest branch apart from the next.
+        Precedent: retired code, 2026-09-01, "clutch" (same)
+        Precedent: 4202.21, 2026-11-18, "navy clutch with zip" (similar)
+
+
+      """
+  })
+}
+
+test "CSV says under too, with no mark, since a spreadsheet won't alter that" with scenarios {
+  with_files(sample_history + longer_codes, sample_list, () => {
+    printed = csv.rows(tariff("suggest --csv --precedents 1 whisk ladle handset").stdout, ',')
+    expect printed[1..].map(row => row[8..].join("|")) == [
+      "under 7323.93|2026-09-01|whisk|same",
+      "'7323.93|2026-10-01|ladle|same; was under 3924.10 on 2026-09-01",
+      "retired code|2026-09-01|handset|same",
+    ]
+  })
+}
