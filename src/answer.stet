@@ -5,7 +5,7 @@ import unicode
 import ./codes { CodeList, dotted }
 import ./model { Candidate, Step, Stop }
 import ./percent
-import ./precedent { Precedent }
+import ./precedent { Precedent, ShownCode }
 import ./suggestion { Suggestion }
 
 const max_tipping_words = 3
@@ -78,8 +78,12 @@ pub fn text(description: Str, found: Suggestion, list: CodeList) -> Text {
 
 fn table_of(rows: [List<Text>]) -> Text { unicode.format_table(rows, [:left, :left, :right]) }
 
-fn shown_code(current: Text?) -> Text {
-  if current is some(code) { dotted(code) } else { "retired code" }
+fn shown_code(shown: ShownCode) -> Text {
+  match shown {
+    :current(code) => dotted(code)
+    :under(listed) => "under {dotted(listed)}"
+    :retired => "retired code"
+  }
 }
 
 fn notes_on(precedent: Precedent, found: Suggestion) -> Text {

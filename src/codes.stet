@@ -109,6 +109,11 @@ pub spec fn CodeList.has_child(self, above: Str, child: Str) -> Bool {
   is_child(child, above) and @has_branch(child)
 }
 
+// Says that a branch is current, and that the list has none below it.
+pub spec fn CodeList.ends_at(self, branch: Str) -> Bool {
+  @has_branch(branch) and not any child: Text { @has_child(branch, child) }
+}
+
 pub fn CodeList.new() -> CodeList { CodeList {} }
 
 // If a code is listed twice, its first title stays.

@@ -6,12 +6,15 @@ import ./history { Shipment }
 import ./search { Index, Limit }
 import ./words { words_of }
 
-// A former code, as it's shown. As in a precedent, a retired one is left out.
-pub data Was { code: Text?, date: Date }
+// What's shown for an approved code. One that isn't current is left out, so that it can't be
+// printed.
+pub type ShownCode = current(Text) | under(listed: Text) | retired
+
+// A former code, as it's shown.
+pub data Was { code: ShownCode, date: Date }
 
 pub data Precedent {
-  // A retired code is left out here, so that it can't be printed.
-  code: Text?,
+  code: ShownCode,
   date: Date,
   description: Text,
   // These two compare it with the description that was asked about.
@@ -21,39 +24,57 @@ pub data Precedent {
   was: Was?,
 }
 
-// Says that a precedent has the row's date and description, and its code unless that's retired.
+fn ShownCode.digits(self) -> Text? {
+  match self {
+    :current(code) | :under(code) => code
+    :retired => none
+  }
+}
+
+// A code is only called retired if the list goes another way, and not if it just stops short.
+spec fn ShownCode.stands_for(self, approved: Text, list: CodeList) -> Bool {
+  match self {
+    :current(code) => code == approved and list.has_branch(code)
+    :under(listed) => listed != approved and approved.starts_with(listed) and list.ends_at(listed)
+    :retired => not list.has_branch(approved)
+      and not any listed: Text { approved.starts_with(listed) and list.ends_at(listed) }
+  }
+}
+
 spec fn Precedent.shows(self, row: Shipment, list: CodeList) -> Bool {
-  @date == row.date
-    and @description == row.description
-    and @code == if list.has_branch(row.code) { row.code } else { none }
+  @date == row.date and @description == row.description and @code.stands_for(row.code, list)
 }
 
 spec fn Was.shows(self, row: Shipment, list: CodeList) -> Bool {
-  @date == row.date and @code == if list.has_branch(row.code) { row.code } else { none }
+  @date == row.date and @code.stands_for(row.code, list)
 }
 
-fn unless_retired(code: Str, list: CodeList) -> Text? {
-  if list.is_current(code) { code } else { none }
+fn code_to_show(approved: Text, list: CodeList) -> ShownCode {
+  claim result.stands_for(approved, list)
+
+  if list.is_current(approved) { :current(approved) } else { :retired }
 }
 
 fn precedent_of(approval: Approval, words: [Text], list: CodeList) -> Precedent {
   shipment = approval.shipment
   Precedent {
-    code: unless_retired(shipment.code, list),
+    code: code_to_show(shipment.code, list),
     date: shipment.date,
     description: shipment.description,
     is_same: shipment.words == words,
     lacking_words: words.filter(word => not shipment.words.has(word)),
     is_disputed: approval.is_disputed,
     was: approval.former.map(former => Was {
-      code: unless_retired(former.code, list),
+      code: code_to_show(former.code, list),
       date: former.date,
     }),
   }
 }
 
 pub fn Precedent.is_against(self, suggested: Str) -> Bool {
-  @code is some(code) and not code.starts_with(suggested) and not suggested.starts_with(code)
+  @code.digits() is some(code)
+    and not code.starts_with(suggested)
+    and not suggested.starts_with(code)
 }
 
 pub data Finder { index: Index, limit: Limit }
@@ -80,7 +101,7 @@ pub fn Finder.find(self, description: Str, list: CodeList) -> List<Precedent> {
   }
 
   claim every precedent in result {
-    if precedent.code is some(code) { list.has_code_under(code) }
+    if precedent.code.digits() is some(code) { list.has_code_under(code) }
   }
 
   claim every precedent in result {
@@ -107,7 +128,7 @@ pub fn Finder.find(self, description: Str, list: CodeList) -> List<Precedent> {
         was.shows(row, list)
           and row.words == words_of(precedent.description)
           and has_former_code(row, shipments)
-      }) and if was.code is some(code) { list.has_code_under(code) }
+      }) and if was.code.digits() is some(code) { list.has_code_under(code) }
     }
   }
 
