@@ -1,9 +1,7 @@
 # Notes
 
 ## Open questions
-- Should a precedent's `was` note name a former code that's now retired? The ticket asks for the code,
-  but rule 13 forbids showing it, and the ticket doesn't lift that rule. So for now the note reads
-  `was retired code on 2026-03-01`, and a specialist has to look that day up to learn the code.
+None.
 
 ## Rules that must always hold
 1. I'm never offered a code, or an alternative, that doesn't begin a code in my current list.
@@ -90,6 +88,8 @@
   nothing if it has a digit from 0 to 9. A description that weighs nothing has no precedent.
 - Precedents are ordered by the most shared weight, then the fewest words that my description doesn't
   have, then the later date, then the earlier row. A retired code keeps its place.
+- Disputes and former codes compare whole codes, and not what's shown. So two precedents, or one and its
+  `was` note, can both read `under 7323.93`. In CSV, such a cell has no '.
 - A precedent's description is as written, without surrounding spaces. Its control characters are
   replaced in a paragraph. In CSV they're kept, as they are in the `description` column.
 - A `was` note is about the precedent's own description, even if that's only similar to mine. Of several

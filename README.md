@@ -91,9 +91,10 @@ of your description's weight. The closest comes first. NOTES.md gives the weight
 | `same` or `similar` | its description has just the same words as yours, or doesn't |
 | `lacks:` | it doesn't have these words of yours |
 | `disputed` | its description has several codes on its last day, and each is a precedent |
-| `against the suggestion` | its code is current, and neither that nor the suggestion begins the other |
+| `against the suggestion` | it shows a code, with or without `under`, and neither that nor the suggestion begins the other |
 | `was 6302.60 on 2026-03-01` | its description was once shipped with a code that it doesn't have on its last day, and this is the latest such shipment |
-| `retired code`, in place of its code or the one after `was` | that code doesn't begin one in the current list |
+| `under 7323.93`, in place of its code or the one after `was` | that code goes on below 7323.93, which is listed and has no listed code below it |
+| `retired code`, in either place | that code is any other that doesn't begin one in the current list |
 
 With `--csv`, each row ends with `precedent_1_code`, `precedent_1_date`, `precedent_1_description`
 and `precedent_1_notes`, and so on up to N. Unused ones are empty.
@@ -201,14 +202,16 @@ of its first shipment. Finding the words and merging shipments into examples are
 - Every precedent has the date and description of a row of the history, and no later shipment has its
   description.
 - If a description with words was shipped before, its latest approval comes first.
-- A precedent has its row's code if that begins a code in the list, and otherwise has none.
+- A precedent has its row's code if that begins a code in the list. If the row's code goes on below a
+  branch at which the list ends, it's under that branch. Otherwise it has none. So any code that it has
+  begins one in the list.
 - The approvals that are searched are just the first row for each code of a description's last day,
   leaving out rows with no words. One is disputed just if that day has another code for it.
 - The precedents are the first N of those that share at least two thirds of the weight, or all of them
   if there are fewer, with the weights and the order in NOTES.md. So a `was` note can't change them.
 - A precedent has a `was` note just if its description was once shipped with a code that it doesn't
   have on its last day. The note is for the latest such row, or the file's first of several that day.
-  It has that row's date, and has its code just if that begins a code in the list.
+  It has that row's date, and has its code by the same rule as a precedent does.
 
 ## What's only tested
 

@@ -121,25 +121,29 @@ const suggestion_columns: List<Text> = [
   "unknown_words",
 ]
 
-// This has its own writer, since `spreadsheet` would mark "precedent_1_code" as a code.
+pub fn spreadsheet() -> csv.Writer { csv.Writer.for_people(',', line_ending: :lf) }
+
 pub fn header(precedent_count: Size) -> Text {
   var names = copy suggestion_columns
   for number in 1..=precedent_count {
     for name in ["code", "date", "description", "notes"] { names.push("precedent_{number}_{name}") }
   }
 
-  var writer = csv.Writer.for_people(',', line_ending: :lf)
+  var writer = spreadsheet()
   writer.write_row(names)
   writer.take_text()
 }
 
-// Returns a writer for the rows below `header`. It marks codes as text, or a spreadsheet would read
-// 0101.20 as 101.2.
-pub fn spreadsheet(precedent_count: Size) -> csv.Writer {
-  var formats: List<csv.ColumnFormat> = [:general, :codes]
-  formats.grow_to(suggestion_columns.size, :general)
-  for _ in 0..precedent_count { formats.extend([:codes, :general, :general, :general]) }
-  csv.Writer.for_people(',', formats, line_ending: :lf)
+// Marks a row's bare codes as text, or a spreadsheet would read 0101.20 as 101.2. That's decided
+// for each cell, since a column of codes would have "under 0101.20" marked too.
+pub fn write_row(edit writer: csv.Writer, row: [Text], precedents: [Precedent]) {
+  var formats = List.filled(row.size, csv.ColumnFormat.general)
+  formats[1] = :codes
+  for at, precedent in precedents {
+    if precedent.code is :current(_) { formats[suggestion_columns.size + 4 * at] = :codes }
+  }
+
+  writer.write_row_with_nulls(row, nulls: [], kinds: formats)
 }
 
 // Returns the cells of a row for `spreadsheet`.

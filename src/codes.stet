@@ -157,6 +157,23 @@ pub fn CodeList.child_count(self, prefix: Str) -> Int {
   @child_counts.get(prefix) else 0
 }
 
+// Returns the branch at which the list ends, on the way down to a code. There's none if the list
+// goes another way, or goes on below the code.
+pub fn CodeList.end_toward(self, code: Str) -> Text? {
+  claim if result is some(listed) {
+    code.starts_with(listed) and @ends_at(listed)
+  } else {
+    not any listed: Text { code.starts_with(listed) and @ends_at(listed) }
+  }
+
+  branches = prefixes(code)
+  prove every listed: Text {
+    if code.starts_with(listed) and @has_branch(listed) { branches[listed.size / 2 - 1] == listed }
+  }
+
+  branches.first_where(branch => @is_current(branch) and @child_count(branch) == 0)
+}
+
 pub fn CodeList.title(self, prefix: Str) -> Str { @titles.get(prefix) else "" }
 
 // Reads a CSV file that has a `code` column, and may have a `title` column.

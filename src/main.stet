@@ -83,18 +83,16 @@ fn print_paragraphs(learned: Advisor, finder: Finder?, descriptions: [Text]) {
 
 fn print_rows(learned: Advisor, finder: Finder?, descriptions: [Text]) {
   precedent_count: Size = finder?.limit else 0
-  var writer = answer.spreadsheet(precedent_count)
+  var writer = answer.spreadsheet()
   io.with_stdout(add => {
     // Without a byte-order mark, Excel garbles letters that aren't ASCII.
     add("\u{feff}{answer.header(precedent_count)}")
     each_description(descriptions, description => {
       found = learned.suggest(description)
+      precedents = finder?.find(description, learned.model.list) else []
       var row = answer.cells(description, found, learned.model.list)
-      if finder?.find(description, learned.model.list) is some(precedents) {
-        row.append(answer.precedent_cells(precedents, found, precedent_count))
-      }
-
-      writer.write_row(row)
+      row.append(answer.precedent_cells(precedents, found, precedent_count))
+      answer.write_row(edit writer, row, precedents)
       add(writer.take_text())
     })
   })

@@ -52,7 +52,8 @@ spec fn Was.shows(self, row: Shipment, list: CodeList) -> Bool {
 fn code_to_show(approved: Text, list: CodeList) -> ShownCode {
   claim result.stands_for(approved, list)
 
-  if list.is_current(approved) { :current(approved) } else { :retired }
+  if list.is_current(approved) { return :current(approved) }
+  if list.end_toward(approved) is some(listed) { :under(listed) } else { :retired }
 }
 
 fn precedent_of(approval: Approval, words: [Text], list: CodeList) -> Precedent {
