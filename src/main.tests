@@ -1697,3 +1697,25 @@ test "CSV says under too, with no mark, since a spreadsheet won't alter that" wi
     ]
   })
 }
+
+test "Turkish capitals don't make a different description" with scenarios {
+  past = sample_history + """
+    2026-09-01,pamuklu tişört,6109.10
+    2026-09-02,kırmızı çorap,6115.95
+    """
+  with_files(past, sample_list, () => {
+    expect tariff("suggest --precedents 3 'PAMUKLU TİŞÖRT' 'KIRMIZI ÇORAP'").stdout == """
+      PAMUKLU TİŞÖRT
+        No suggestion, as none of its words was seen in training.
+        Unknown words: pamuklu, tişört
+        Precedent: 6109.10, 2026-09-01, "pamuklu tişört" (same)
+
+      KIRMIZI ÇORAP
+        No suggestion, as none of its words was seen in training.
+        Unknown words: kirmizi, çorap
+        Precedent: 6115.95, 2026-09-02, "kırmızı çorap" (same)
+
+
+      """
+  })
+}
