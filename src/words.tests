@@ -137,3 +137,21 @@ test "a dot, a comma or a slash only stays in a word if it's in a number" {
   case = each(Measured.all)
   expect words_of(case.written).join(" ") == case.words
 }
+
+test "no letter's case makes a new description, by Unicode's rules or by Turkish ones" {
+  chars = List.filled_by(0x2_0000, at => Char.of(u32(at))).filter_map(c => c)
+  letters = chars.filter(c => unicode.is_lower(c) or unicode.is_upper(c))
+
+  // With an added accent, a letter is decomposed. Otherwise making ᾳ into ΑΙ would move the accent.
+  accent = each("", "\u{301}", "\u{307}", "\u{323}")
+  written = letters.map(c => if accent == "" { "x{c}x" } else { unicode.nfd("x{c}{accent}x") })
+  expect written.filter(word => {
+    recased = [
+      unicode.upper(word),
+      unicode.lower(word),
+      unicode.upper(word.replace("i", "İ")),
+      unicode.lower(word.replace("İ", "i").replace("I", "ı")),
+    ]
+    recased.any(other => words_of(other) != words_of(word))
+  }) == []
+}
