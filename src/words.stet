@@ -8,29 +8,42 @@ const filler_words: Set<Text> =
 // "shoes-42".
 const max_piece_letters = 3
 
+const dot_above: Char = '\u{307}'
+
 // This comes before normalizing, which would make "sweater™" into "sweaterTM", and ´ into an
-// accent.
+// accent. It comes after it too, for the slash that comes out of ½ and the apostrophe out of ŉ.
 fn plain_mark(c: Char) -> Char {
   match c {
     '™' | '℠' | '\u{1f16a}'..='\u{1f16c}' => '®'
-    '\u{2215}' => '/'
+    '\u{2044}' | '\u{2215}' => '/'
     '‘' | '’' | '`' | '´' | '\u{2bc}' | '\u{1fef}' | '\u{ff40}' => '\''
     else => c
   }
 }
 
-// Returns the visible characters, with one spelling for each. Normalizing writes ½ with a slash of
-// its own.
+// Normalizes text and takes away its case. Turkish pairs İ with i and I with ı, so all four are i.
+fn fold_case(text: Str) -> Text {
+  if text.is_ascii() { return text.lower_ascii() }
+
+  var folded = "", is_on_i = false
+  for c in unicode.fold_full(unicode.nfkd(text)).chars {
+    if unicode.category(c) is not :nonspacing_mark { is_on_i = c is 'i' | 'ı' }
+    if is_on_i and c == dot_above { continue }
+    folded.push_char(if c == 'ı' { 'i' } else { c })
+  }
+
+  unicode.nfc(folded)
+}
+
+// Returns the visible characters, with one spelling for each.
 fn plain_chars(description: Str) -> List<Char> {
   var plain = ""
   for c in description.chars { plain.push_char(plain_mark(c)) }
 
   var chars = List<Char>()
   chars.reserve(plain.size)
-  for c in unicode.fold_full(unicode.nfkc(plain)).chars {
-    if not unicode.is_default_ignorable(c) {
-      chars.push(if c == '\u{2044}' { '/' } else { c })
-    }
+  for c in fold_case(plain).chars {
+    if not unicode.is_default_ignorable(c) { chars.push(plain_mark(c)) }
   }
 
   chars

@@ -51,7 +51,7 @@ table Hyphenated  | written: Str              | words: Str {
   late_digit      | "AB-CD-7"                 | "abcd7"
   long_with_digit | "model3-XL"               | "model3xl"
   other_hyphens   | "XK\u{2011}200\u{ff0d}B"  | "xk200b"
-  wide_letters    | "ÄÖİ-200"                 | "äöi\u{307}200"
+  wide_letters    | "ÄÖİ-200"                 | "äöi200"
   outer_hyphens   | "-XK-200- hat"            | "hat xk200"
   beside_a_dash   | "shoes--XK-200--navy"     | "navy shoes xk200"
   long_first      | "shoes-42"                | "shoes"
@@ -155,3 +155,6 @@ test "no letter's case makes a new description, by Unicode's rules or by Turkish
     recased.any(other => words_of(other) != words_of(word))
   }) == []
 }
+
+expect words_of("{each("İ", "I", "ı", "i", "I\u{307}", "i\u{307}")}-profil") == ["iprofil"]
+expect words_of("ÍÏŻĖŞ 한글") == ["íïżėş", "한글"]
