@@ -73,8 +73,9 @@ None.
   foreign, that a branch is withheld, and the two about thresholds.
 - A confidence is in the whole prefix. There are up to 3 alternatives, each of 0.1% or more, and up
   to 3 tipping words for each step.
-- A threshold is above 50%, and is lowered only past tests that meet the accuracy on their own. If
-  every test passes it, it's no higher than the accuracy.
+- A threshold is above 50%. The highest that would do is always allowed, even if the last test to pass
+  it was wrong. From there it's lowered only past tests that meet the accuracy on their own. If every
+  test passes it, it's no higher than the accuracy.
 - A depth needs 20 tests to pass, or enough to allow one miss if that's more (100 for 99%). Nothing
   goes to or past a depth that has no threshold.
 - A test whose approved code is short doesn't judge suggestions that go on below that code.

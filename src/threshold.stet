@@ -28,8 +28,8 @@ pub spec fn is_borne_out(threshold: Int, outcomes: [Outcome], accuracy: Accuracy
 // Returns none if the tests bear out no threshold.
 //
 // The lowest threshold that meets the accuracy overall would let a mass of easy cases pay for coin
-// tosses below them. So this takes the one with the most right answers to spare, which is lowered
-// only past cases that meet the accuracy on their own.
+// tosses below them. So this takes the one with the most right answers to spare. The highest that
+// would do is always allowed, and is lowered only past cases that meet the accuracy on their own.
 pub fn choose(outcomes: [Outcome], accuracy: Accuracy) -> Confidence? {
   claim if result is some(threshold) {
     threshold > certain / 2 and is_borne_out(threshold, outcomes, accuracy)

@@ -21,6 +21,11 @@ test "easy cases don't pay for doubtful ones" {
   expect choose(tests_at(600_000, 19, 1) + easy, 95) == 600_000
 }
 
+test "the highest threshold that would do is allowed, even if the last test to pass it was wrong" {
+  expect choose(tests_at(995_000, 19, 0) + tests_at(543_264, 0, 1), 95) == 543_264
+  expect choose(tests_at(995_000, 20, 0) + tests_at(543_264, 0, 1), 95) == 995_000
+}
+
 test "if every test passes, the threshold is no stricter than the accuracy" {
   expect choose(tests_at(certain, 50, 0), 95) == 950_000
   expect choose(tests_at(certain, 50, 0) + tests_at(990_000, 0, 1), 95) == certain
