@@ -56,8 +56,16 @@ and a longer one in either file is a mistake.
 
 It exits with 1 for a mistake in the data, and with 2 for a wrong option, a file that can't be read
 or output that can't be written. It saves nothing and learns afresh on each run, so it's never behind
-the list. Depending on the machine, that takes a second or two for 100,000 different shipments, or
-10 to 30 seconds and 1.3 GB for a million, or 1.8 GB if their codes have 16 digits.
+the list. The time that takes depends on the machine, the number of codes and the descriptions' length.
+- With short descriptions and a few thousand codes, it's a second or two for 100,000 different shipments,
+  or 10 to 30 seconds and 1.3 GB for a million, or 1.8 GB if their codes have 16 digits.
+- With a whole tariff (18,624 codes of 10 digits) and nine words to a description, `report` took 5 seconds
+  for 100,000 shipments, and 68 seconds and 2.3 GB for a million. With ten precedents for each of 10,000
+  lines, `suggest` took 11 seconds, and 112 seconds and 3.2 GB.
+- With 80 words to a description and about 2,800 codes, `report` took 4 seconds for 10,000 shipments, and
+  76 seconds and 1.3 GB for 100,000.
+
+The figures in those last two are each from one run, in REVIEWS.md.
 
 The thresholds are chosen on the tests that the report scores, so with few tests its figures are
 hopeful.
@@ -110,8 +118,8 @@ two different tipping words, or two different known words if training has only o
 why "leather shoes" gets no suggestion. A part number such as XK-200 doesn't set the rule off, and a
 test shipment that the rule stops isn't counted as tried.
 
-A step that's marked "(the only branch used)" rests on the history, and on no word. If all the socks
-so far were cotton, "socks" gets the code for cotton ones. But below the chapter, if the list has
+A step that's marked "(the only branch used)" rests on the training examples, and on no word. If all their
+socks were cotton, "socks" gets the code for cotton ones. But below the chapter, if the list has
 other branches, an unknown word with no digit stops that step. So "silk ankle socks" stops at 6115.
 
 ## Foreign words
@@ -131,6 +139,8 @@ A specialist still has the last word.
 - Only a foreign word, below the heading, outweighs tipping words. So "plastic hex bolt" gets steel
   bolts, and a single example of new goods doesn't protect them from a wrong code.
 - A brand that's mostly used on one heading can be foreign to another.
+- "The only branch used" sees only training examples that go that deep. So it overlooks test shipments,
+  and approvals of a shorter code.
 - "non-leather" is a word of its own, but "faux leather" reads as leather.
 - A blend's percentages aren't read, so "80% cotton 20% polyester" is the same description as
   "20% cotton 80% polyester".
@@ -182,8 +192,8 @@ of its first shipment. Finding the words and merging shipments into examples are
   threshold that was set for its number of digits.
 - No suggestion is a withheld branch, or a code below one.
 - A suggestion never stops early. It steps to the branch that's ranked first whenever that is
-  current, has enough examples, meets the rules about words in NOTES.md, isn't withheld and passes
-  its threshold. The ranking and the confidences are only tested.
+  current, has enough examples, meets the rules about words here and in NOTES.md, isn't withheld and
+  passes its threshold. The ranking and the confidences are only tested.
 - A word of the description tips a step just if the chosen branch has had it, and either:
   - the model makes it at least twice as likely there as in the runner-up, or
   - the runner-up never had it, at least `--min-examples` of the chosen branch's examples do, and it's
@@ -215,8 +225,10 @@ of its first shipment. Finding the words and merging shipments into examples are
 
 ## What's only tested
 
-- Reading the files and options, with the limit of 16 digits, and merging repeated shipments.
-- Splitting a description into words, which includes joining part numbers and "non-".
+- Reading the files and options, with the limit of 16 digits and the refusal of a repeated option, and
+  merging repeated shipments.
+- Splitting a description into words, which includes folding case, keeping measurements whole, and
+  joining part numbers and "non-".
 - Printing, which includes the report's figures and its lines for withheld branches.
 - A precedent's notes, apart from `disputed` and `was`, and that asking for precedents changes no
   suggestion or refusal. test/precedents.py times them on a generated history of 100,000.
