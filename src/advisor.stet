@@ -236,6 +236,5 @@ pub proof fn no_depth_fails_the_tests(
 pub proof fn foreign_by_the_examples(learned: Advisor, word: Text, heading: Text) {
   claim learned.model.is_foreign(word, heading) == learned.is_foreign(word, heading)
 
-  unfold learned.model.tree.has_home(word)
   prove learned.sightings("", word) >= 0
 }
