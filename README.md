@@ -65,7 +65,7 @@ the list. The time that takes depends on the machine, the number of codes and th
 - With 80 words to a description and about 2,800 codes, `report` took 4 seconds for 10,000 shipments, and
   76 seconds and 1.3 GB for 100,000.
 
-The figures in those last two are each from one run, in REVIEWS.md.
+The times for a whole tariff and for long descriptions are from REVIEWS.md, with one run of each.
 
 The thresholds are chosen on the tests that the report scores, so with few tests its figures are
 hopeful.
