@@ -26,10 +26,10 @@ None.
     of several listed branches.
 
 ## Other rules
-- Descriptions are identical if they have the same words, whatever their case, order, punctuation
-  or repeats. Bare numbers and English filler such as "of" aren't words. "T-shirt" and "men's" are
-  one word each, with any kind of apostrophe, but "T shirt" is two. ™ and ® count as punctuation.
-  Plurals are different words from their singulars. İ, I, ı and i are all the letter i.
+- Descriptions are identical if they have the same words, whatever their case, order, repeats or
+  punctuation outside numbers. Bare numbers and English filler such as "of" aren't words. "T-shirt" and
+  "men's" are one word each, with any kind of apostrophe, but "T shirt" is two. ™ and ® count as
+  punctuation. Plurals are different words from their singulars. İ, I, ı and i are all the letter i.
 - A whole run of letters and digits, in pieces joined by single hyphens, is one word without the
   hyphens if some piece has a digit from 0 to 9 and each piece without one has three letters at most.
   So "XK-200" is "xk200", but "shoes-42", "XK-200-navy" and "XK 200" split, and "10-20" is no word.

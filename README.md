@@ -137,7 +137,8 @@ A specialist still has the last word.
   telling word, as in "Acme handbag", it gets only alternatives.
 - Unfamiliar goods with two telling words, such as "men's wool coat", can get a wrong code.
 - Only a foreign word, below the heading, outweighs tipping words. So "plastic hex bolt" gets steel
-  bolts, and a single example of new goods doesn't protect them from a wrong code.
+  bolts, as far as their heading, 7318. And a single example of new goods doesn't protect them from a
+  wrong code.
 - A brand that's mostly used on one heading can be foreign to another.
 - "The only branch used" sees only training examples that go that deep. So it overlooks test shipments,
   and approvals of a shorter code.
