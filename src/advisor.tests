@@ -1,4 +1,4 @@
-import ./helpers { day, example }
+import ./helpers { day, describe, example }
 
 type Word = red | wool | hat | cap | bolt | acme
 
@@ -17,8 +17,6 @@ type Copies = Int where 1 <= it <= 3
 data Row { words: List<Word>, code: Code, is_late: Bool, copies: Copies }
 
 type Rows = List<Row> where it.size <= 12
-
-fn describe(words: [Word]) -> Text { words.map(word => word.name).join(" ") }
 
 // Mixes the rows into a history that would give each depth a threshold without them.
 fn history_with(rows: [Row]) -> List<Example> {

@@ -1,4 +1,4 @@
-import ./helpers { small_model, variants }
+import ./helpers { describe, small_model, variants }
 import ./suggestion { suggest }
 
 // Returns each level's digits, its tests, how many were right, and whether it has a threshold.
@@ -53,9 +53,7 @@ test "a depth is tested on just the steps that suggestions would take to it" (
 ) {
   // These give every depth a threshold, unless many of the drawn rows go wrong.
   var testing = later(40, "steel bolt", "73181500")
-  for (words, code) in rows {
-    testing += later(1, words.map(word => word.name).join(" "), code.digits)
-  }
+  for (words, code) in rows { testing += later(1, describe(words), code.digits) }
 
   model = small_model()
   levels = calibrate(model, testing, 90)

@@ -10,6 +10,10 @@ pub fn day(number: Int) -> Date {
   Date.of(2025, 12, 31)?.plus_days(number) else panic("the day is in the calendar")
 }
 
+// Makes a description from the cases of a variant. A generated test draws its words from a small
+// one, so that its descriptions often share them.
+pub fn describe<Word: Shown>(words: [Word]) -> Text { words.map(word => "{word}").join(" ") }
+
 pub fn example(day_number: Int, description: Str, code: Str) -> Example {
   Example { date: day(day_number), words: words_of(description), code }
 }

@@ -1,5 +1,5 @@
 import ./approvals { FormerCode }
-import ./helpers { shipment }
+import ./helpers { describe, shipment }
 import ./words { words_of }
 
 fn found(shipments: [Shipment], description: Str, limit: Limit = 10) -> List<Text> {
@@ -77,19 +77,17 @@ type Code = Int where 61 <= it <= 63
 // Short descriptions are often identical, and so overrule or dispute each other.
 type Description = List<Word> where it.size <= 4
 
-fn written(words: [Word]) -> Text { words.map(word => word.name).join(" ") }
-
 test "the search agrees with a plain one" (
   rows: List<(Day, Description, Code)>,
   asked: List<Word>,
   new_words: (Bool, Bool),
   limit: Limit,
 ) {
-  shipments = rows.map(((day, words, code)) => shipment(day * 200, written(words), "{code}"))
+  shipments = rows.map(((day, words, code)) => shipment(day * 200, describe(words), "{code}"))
   brand = if new_words.0 { "Acme" } else { "" }
   part_number = if new_words.1 { "ZZ-9" } else { "" }
   index = Index.new(shipments)
-  for description in shipments.map(row => row.description) + [written(asked)] {
+  for description in shipments.map(row => row.description) + [describe(asked)] {
     words = words_of("{brand} {description} {part_number}")
     expect index.closest(words, limit) == plain_closest(shipments, words).first_items(limit)
   }

@@ -1,5 +1,5 @@
 import ./codes
-import ./helpers { example, small_model, variants }
+import ./helpers { describe, example, small_model, variants }
 import ./history { Example }
 import ./score { Score }
 import ./threshold { Confidence }
@@ -110,8 +110,6 @@ table Code  | digits: Str {
   third     | "010290"
   elsewhere | "0201"
 }
-
-fn describe(words: [Word]) -> Text { words.map(word => word.name).join(" ") }
 
 test "whatever the history, what's offered is listed and has enough examples" (
   rows: List<(List<Word>, Code)>,
@@ -242,9 +240,7 @@ test "whatever the history, just the foreign words stop a step, at the first lis
     examples += variants(30, telling_words(code), code.digits)
   }
 
-  for (details, code) in rows {
-    examples.push(example(1, details.map(detail => detail.name).join(" "), code.digits))
-  }
+  for (details, code) in rows { examples.push(example(1, describe(details), code.digits)) }
 
   model = Model.new(examples, list, 5)
   for (code, heading, fork) in [(Approved.hats, "0102", "0102"), (:boots, "0103", "010310")] {
@@ -255,7 +251,7 @@ test "whatever the history, just the foreign words stop a step, at the first lis
         and uses.any(home => home.size == 4 and 2 * uses.count(other => other == home) > uses.size)
     })
 
-    words = words_of("{telling_words(code)} {asked.map(detail => detail.name).join(" ")}")
+    words = words_of("{telling_words(code)} {describe(asked)}")
     found = suggest(model, levels_at([0, 0, 0, 0]), words)
     if foreign.is_empty() {
       expect found.code() == code.digits

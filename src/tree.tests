@@ -1,4 +1,4 @@
-import ./helpers { example, variants }
+import ./helpers { describe, example, variants }
 import ./words { words_of }
 
 fn shirts() -> Tree {
@@ -95,8 +95,6 @@ fn plain_weight(examples: [Example], prefix: Str, words: [Text]) -> F64 {
 
   weight
 }
-
-fn describe(words: [Word]) -> Text { words.map(word => word.name).join(" ") }
 
 test "ranking matches a plain version of Bayes' rule" (
   rows: List<(List<Word>, Code)>,
