@@ -14,34 +14,39 @@ const code_list = """
   8517.13,Smartphones
   """
 
-fn rows(date: Str, count: Int, description: Str, code: Str) -> Text {
-  List
-    .filled_by(
-      count,
-      at => "{date},{description} m{date[5..7]}x{code.replace(".", "")}x{at},{code}\n",
-    )
-    .join("")
+// A description, its code, and how many shipments of it are trained on and tested with.
+type Goods = (Text, Text, Int, Int)
+
+// A repeat wouldn't count as an example, so each shipment gets its own part number. They run p1, p2
+// and so on, through the goods in order.
+fn history_of(goods: [Goods]) -> Text {
+  var text = "date,description,code\n", part_number = 0
+  for (description, code, trained, tested) in goods {
+    for date in List.filled(trained, "2026-01-05") + List.filled(tested, "2026-09-01") {
+      part_number += 1
+      text.add("{date},{description} p{part_number},{code}\n")
+    }
+  }
+
+  text
 }
 
-fn shipments() -> Text {
-  "date,description,code\n"
-    + rows("2026-09-01", 12, "cotton T-shirt", "6109.10")
-    + rows("2026-09-01", 6, "nylon T-shirt", "6109.90")
-    + rows("2026-09-01", 6, "steel bolt", "7318.15")
-    + rows("2026-09-01", 1, "kayak paddle", "9506.29")
-    + rows("2026-01-01", 30, "cotton T-shirt", "6109.10")
-    + rows("2026-01-01", 10, "nylon T-shirt", "6109.90")
-    + rows("2026-01-01", 10, "cotton sweater", "6110.20")
-    + rows("2026-01-01", 4, "wool sweater", "6110.11")
-    + rows("2026-01-01", 15, "steel bolt", "7318.15")
-    + rows("2026-01-01", 6, "mobile phone", "8517.12")
-}
+// Wool sweaters are rare, the phones' code is retired, and the paddle is too new to be trained on.
+const mixed_goods: List<Goods> = [
+  ("steel bolt", "7318.15", 15, 6),
+  ("cotton T-shirt", "6109.10", 30, 12),
+  ("nylon T-shirt", "6109.90", 10, 6),
+  ("cotton sweater", "6110.20", 10, 0),
+  ("wool sweater", "6110.11", 4, 0),
+  ("mobile phone", "8517.12", 6, 0),
+  ("kayak paddle", "9506.29", 0, 1),
+]
 
 fn with_files(past: Text, list: Text, scene: fn()) {
   scenarios.run(main, autostart: false, files: [("h", past), ("c", list)], scene)
 }
 
-fn with_tool(scene: fn()) { with_files(shipments(), code_list, scene) }
+fn with_tool(scene: fn()) { with_files(history_of(mixed_goods), code_list, scene) }
 
 fn tariff(arguments: Str, input: Str = "") -> CommandResult {
   run_command("--history h --codes c {arguments}", input: input)
@@ -55,8 +60,8 @@ test "the report accounts for every shipment, and shows each depth" with scenari
   with_tool(() => {
     write_file(
       "h",
-      shipments() + """
-        2026-09-02,Steel bolt M01X731815X0,7318.15
+      history_of(mixed_goods) + """
+        2026-09-02,Steel bolt P1,7318.15
         2026-01-01,hex fastener,7318.15
         2026-09-02,hex fastener,7318.16
         2026-09-02,1234,7318.16
@@ -105,11 +110,11 @@ test "the options change the policy" with scenarios {
 
 test "a history that can't be split is refused" with scenarios {
   with_tool(() => {
-    expect tariff("report --test-from 2026-01-01")
+    expect tariff("report --test-from 2026-01-05")
       == refusal(1, "h: it has nothing to train on before the test shipments")
     expect tariff("report --test-from 2026-09-02")
       == refusal(1, "h: it has no new descriptions to test with from the --test-from date on")
-    write_file("h", "date,description,code\n" + rows("2026-01-01", each(0, 9), "hat", "65"))
+    write_file("h", history_of([("hat", "65", each(0, 9), 0)]))
     expect tariff("report")
       == refusal(1, "h: it needs described shipments on two dates or more, to train and then test")
   })
@@ -147,15 +152,16 @@ test "a suggestion shows its steps, their words and the alternatives" with scena
   })
 }
 
-table Case    | description: Str                             | says: Str {
-  unknown     | "live horse"                                 | "No suggestion, as none of its words was seen in training."
-  only_tested | "kayak paddle"                               | "No suggestion, as none of its words was seen in training."
-  bare        | "T-shirt"                                    | "Stops there, as no word sets the likeliest branch apart from the next."
-  stray       | "steel bolt m01x731815x0 m01x731815x1 nylon" | "only 7318.15 has been used here, and never with: nylon"
-  mixed       | "cotton nylon T-shirt"                       | "Stops there, as 6109.10 has"
-  rare        | "wool sweater"                               | "the likeliest branch, 6110.11, has only 4 examples."
-  only_branch | "steel bolt"                                 | "(the only branch used)"
-  escape      | "a\u{1b}[2Jb"                                | "a\u{fffd}[2Jb\n"
+// The first two bolts were p1 and p2, which here outweigh "nylon" on the way to 7318.
+table Case    | description: Str         | says: Str {
+  unknown     | "live horse"             | "No suggestion, as none of its words was seen in training."
+  only_tested | "kayak paddle"           | "No suggestion, as none of its words was seen in training."
+  bare        | "T-shirt"                | "Stops there, as no word sets the likeliest branch apart from the next."
+  stray       | "steel bolt p1 p2 nylon" | "only 7318.15 has been used here, and never with: nylon"
+  mixed       | "cotton nylon T-shirt"   | "Stops there, as 6109.10 has"
+  rare        | "wool sweater"           | "the likeliest branch, 6110.11, has only 4 examples."
+  only_branch | "steel bolt"             | "(the only branch used)"
+  escape      | "a\u{1b}[2Jb"            | "a\u{fffd}[2Jb\n"
 }
 
 test "each answer says why it went no further" with scenarios {
@@ -202,7 +208,7 @@ test "a damaged history is used or refused, and never crashes the tool" (
   position: u16,
   new_byte: u8?,
 ) with scenarios {
-  var damaged = copy shipments().bytes
+  var damaged = copy history_of(mixed_goods).bytes
   at = Int(position) % damaged.size
   if new_byte is some(byte) { damaged[at] = byte } else { damaged.truncate(at) }
   with_tool(() => {
@@ -231,35 +237,22 @@ const shop_list = """
   6403.99,Leather footwear
   """
 
-table Product | description: Str  | code: Str {
-  leather_bag | "leather handbag" | "4202.21"
-  canvas_bag  | "canvas handbag"  | "4202.22"
-  tshirt      | "cotton T-shirt"  | "6109.10"
-  sweater     | "wool sweater"    | "6110.11"
+// Ships each product in black as often as in red, so that neither color tips a step. The counts are
+// for each color.
+fn black_and_red(products: [(Text, Text)], trained: Int, tested: Int) -> List<Goods> {
+  products.flat_map(((product, code)) => {
+    ["black", "red"].map(color => ("{color} {product}", code, trained, tested))
+  })
 }
 
-// Each product comes in black as often as in red, and each shipment has its own part number.
-fn shop_history(products: [Product], trained_each: Int, tested_each: Int) -> Text {
-  var text = "date,description,code\n", part_number = 0
-  for (date, count) in [("2026-01-05", trained_each), ("2026-09-01", tested_each)] {
-    for product in products {
-      for at in 0..count {
-        part_number += 1
-        color = if at % 2 == 0 { "black" } else { "red" }
-        text.add("{date},{color} {product.description} p{part_number},{product.code}\n")
-      }
-    }
-  }
-
-  text
-}
-
-fn bags_and_clothes() -> Text { shop_history(Product.all, 16, 6) }
+const bags: List<(Text, Text)> = [("leather handbag", "4202.21"), ("canvas handbag", "4202.22")]
+const clothes: List<(Text, Text)> = [("cotton T-shirt", "6109.10"), ("wool sweater", "6110.11")]
+const bags_and_clothes: List<Goods> = black_and_red(bags + clothes, 8, 3)
 
 fn with_shop(past: Text, scene: fn()) { with_files(past, shop_list, scene) }
 
 test "a familiar material doesn't classify unfamiliar goods" with scenarios {
-  with_shop(bags_and_clothes(), () => {
+  with_shop(history_of(bags_and_clothes), () => {
     expect tariff("suggest 'leather shoes' 'wool coat'").stdout == """
       leather shoes
         No suggestion, as only one word, leather, points to 42, and an unknown word may name the goods.
@@ -279,7 +272,7 @@ test "a familiar material doesn't classify unfamiliar goods" with scenarios {
 }
 
 test "neither a neutral word nor a repeat is a second tipping word" with scenarios {
-  with_shop(bags_and_clothes(), () => {
+  with_shop(history_of(bags_and_clothes), () => {
     expect tariff("suggest 'black leather shoes' 'leather LEATHER shoes'").stdout == """
       black leather shoes
         No suggestion, as only one word, leather, points to 42, and an unknown word may name the goods.
@@ -300,7 +293,7 @@ test "neither a neutral word nor a repeat is a second tipping word" with scenari
 
 test "beside a new brand, the chapter needs two tipping words and deeper steps don't"
     with scenarios {
-  with_shop(bags_and_clothes(), () => {
+  with_shop(history_of(bags_and_clothes), () => {
     expect tariff("suggest 'Acme leather handbag' 'Acme handbag'").stdout == """
       Acme leather handbag
         Suggestion    4202.21  98.7%  Handbags of leather
@@ -323,7 +316,7 @@ test "beside a new brand, the chapter needs two tipping words and deeper steps d
 }
 
 test "one tipping word is enough alone, or beside a part number" with scenarios {
-  with_shop(bags_and_clothes(), () => {
+  with_shop(history_of(bags_and_clothes), () => {
     expect tariff("suggest 'sweater XK200' sweater").stdout == """
       sweater XK200
         Suggestion    6110.11  97.5%  Sweaters of wool
@@ -350,7 +343,7 @@ test "one tipping word is enough alone, or beside a part number" with scenarios 
 }
 
 test "no tipping word, or mostly unknown words, is the reason where it applies" with scenarios {
-  with_shop(bags_and_clothes(), () => {
+  with_shop(history_of(bags_and_clothes), () => {
     expect tariff("suggest 'black shoes' 'cotton bed sheet'").stdout == """
       black shoes
         No suggestion, as no word sets the likeliest branch apart from the next.
@@ -370,7 +363,7 @@ test "no tipping word, or mostly unknown words, is the reason where it applies" 
 }
 
 test "if training has one chapter, an unknown word calls for two known ones" with scenarios {
-  past = shop_history([:tshirt, :sweater], 16, 10)
+  past = history_of(black_and_red(clothes, 8, 5))
   with_shop(past, () => {
     expect tariff("suggest 'wool coat' 'Acme wool sweater'").stdout == """
       wool coat
@@ -392,7 +385,7 @@ test "if training has one chapter, an unknown word calls for two known ones" wit
 }
 
 test "a test shipment whose chapter would rest on one word isn't tried" with scenarios {
-  past = bags_and_clothes()
+  past = history_of(bags_and_clothes)
     + "2026-09-01,leather shoes,6403.99\n2026-09-01,Acme leather handbag,4202.21\n"
   with_shop(past, () => {
     expect tariff("report").stdout == """
@@ -414,7 +407,7 @@ test "a test shipment whose chapter would rest on one word isn't tried" with sce
 
 test "CSV names the lone word too, even if the chapter has no threshold" with scenarios {
   accuracy = each(95, 99)
-  with_shop(bags_and_clothes(), () => {
+  with_shop(history_of(bags_and_clothes), () => {
     printed = csv.rows(tariff("suggest --csv --accuracy {accuracy} 'leather shoes'").stdout, ',')
     expect printed[1].join("|")
       == "leather shoes|||||42 (98.7%); 61 (1.2%)"
@@ -423,10 +416,13 @@ test "CSV names the lone word too, even if the chapter has no threshold" with sc
 }
 
 test "the report counts the tests that were wrong, and those that fell short" with scenarios {
-  past = bags_and_clothes()
-    + rows("2026-09-01", 1, "cotton T-shirt", "6403.99")
-    + rows("2026-09-01", 3, "handbag", "6403.99")
-    + rows("2026-09-01", 2, "wool sweater", "6110")
+  past = history_of(
+    bags_and_clothes + [
+      ("cotton T-shirt", "6403.99", 0, 1),
+      ("handbag", "6403.99", 0, 3),
+      ("wool sweater", "6110", 0, 2),
+    ]
+  )
   with_shop(past, () => {
     expect tariff("report").stdout == """
       Shipments:
@@ -447,7 +443,7 @@ test "the report counts the tests that were wrong, and those that fell short" wi
 
 test "a depth that the later shipments contradict is neither reported nor suggested"
     with scenarios {
-  past = bags_and_clothes() + rows("2026-09-01", 2, "cotton T-shirt", "6109.90")
+  past = history_of(bags_and_clothes + [("cotton T-shirt", "6109.90", 0, 2)])
   with_shop(past, () => {
     expect tariff("report").stdout.contains("Suggestions can go as deep as 4 digits.")
     row = csv.rows(tariff("suggest --csv 'cotton T-shirt'").stdout, ',')[1]
@@ -456,7 +452,7 @@ test "a depth that the later shipments contradict is neither reported nor sugges
 }
 
 test "one early shipment doesn't push a bulk import into the tests" with scenarios {
-  past = shop_history(Product.all, 24, 6) + "2025-12-01,wool sweater,6110.11\n"
+  past = history_of(black_and_red(bags + clothes, 12, 3)) + "2025-12-01,wool sweater,6110.11\n"
   with_shop(past, () => {
     expect tariff("report").stdout.lines()[1..3]
       == ["97  trained on, from before 2026-09-01", "24  tested with, from that date on"]
@@ -465,8 +461,8 @@ test "one early shipment doesn't push a bulk import into the tests" with scenari
 
 test "a trained description isn't tested for being typed with other marks" with scenarios {
   retyped = each("men's wool sweater™", "men´s wool sweater")
-  past =
-    bags_and_clothes() + "2026-01-05,men's wool sweater,6110.11\n2026-09-01,{retyped},6110.11\n"
+  past = history_of(bags_and_clothes)
+    + "2026-01-05,men's wool sweater,6110.11\n2026-09-01,{retyped},6110.11\n"
   with_shop(past, () => {
     expect tariff("report").stdout.lines()[1..4] == [
       "65  trained on, from before 2026-09-01",
@@ -474,17 +470,6 @@ test "a trained description isn't tested for being typed with other marks" with 
       " 1  left out as repeats of a description and its code",
     ]
   })
-}
-
-// Each line has a description, its code, and how many of it are trained on and tested with.
-fn history_of(goods: [(Str, Str, Int, Int)]) -> Text {
-  var text = "date,description,code\n"
-  for (description, code, trained, tested) in goods {
-    text.add(rows("2026-01-05", trained, description, code))
-    text.add(rows("2026-09-01", tested, description, code))
-  }
-
-  text
 }
 
 const clothing_list = """
@@ -733,20 +718,18 @@ const list_with_socks = """
   6115.99,Other socks
   """
 
-fn bags_and_socks() -> Text {
-  history_of([
-    ("leather handbag", "4202.21", 14, 5),
-    ("canvas handbag", "4202.22", 7, 5),
-    ("nonwoven handbag", "4202.22", 8, 5),
-    ("cotton ankle socks", "6115.95", 16, 5),
-    ("wool sweater", "6110.11", 17, 5),
-    ("zip wool sweater", "6110.11", 1, 0),
-  ])
-}
+const bags_and_socks: List<Goods> = [
+  ("leather handbag", "4202.21", 14, 5),
+  ("canvas handbag", "4202.22", 7, 5),
+  ("nonwoven handbag", "4202.22", 8, 5),
+  ("cotton ankle socks", "6115.95", 16, 5),
+  ("wool sweater", "6110.11", 17, 5),
+  ("zip wool sweater", "6110.11", 1, 0),
+]
 
 test "an unknown word stops the step to the only branch used, if the list has others"
     with scenarios {
-  with_files(bags_and_socks(), list_with_socks, () => {
+  with_files(history_of(bags_and_socks), list_with_socks, () => {
     asked = "'silk ankle socks' 'zip silk ankle socks' 'ankle socks XK200' 'Acme wool sweater'"
     expect tariff("suggest {asked}").stdout == """
       silk ankle socks
@@ -787,7 +770,7 @@ test "an unknown word stops the step to the only branch used, if the list has ot
 }
 
 test "a hyphenated part number stops nothing, and non-leather isn't leather" with scenarios {
-  with_files(bags_and_socks(), list_with_socks, () => {
+  with_files(history_of(bags_and_socks), list_with_socks, () => {
     asked = """
       sweater TS-100-BLK-XL
       leather shoes-42
@@ -840,7 +823,7 @@ test "a hyphenated part number stops nothing, and non-leather isn't leather" wit
 test "either file may have a code of 16 digits, and is refused for a longer one" with scenarios {
   longest = "6115.99.00.00.00.00.00"
   too_long = longest + each("1", ".10", "0".repeat(40_000))
-  past = bags_and_socks() + "2026-01-05,hosiery,{longest}\n"
+  past = history_of(bags_and_socks) + "2026-01-05,hosiery,{longest}\n"
   list = "{list_with_socks}\n{longest},Sixteen digits\n"
   with_files(past, list, () => {
     expect tariff("report").exit_code == 0
@@ -863,19 +846,11 @@ const list_with_towels = """
 
 // The towels and the MX models are too new to be trained on.
 fn shirts_then_towels() -> Text {
-  goods = [
-    ("cotton T-shirt", "6109.10"),
-    ("viscose T-shirt", "6109.90"),
-    ("leather handbag", "4202.21"),
-  ]
-  var text = "date,description,code\n"
-  for at in 0..96 {
-    (description, code) = goods[at % 3]
-    date = if at < 75 { "2026-01-05" } else { "2026-09-01" }
-    text.add("{date},{description} p{at + 1},{code}\n")
-  }
-
-  text + """
+  history_of([
+    ("cotton T-shirt", "6109.10", 25, 7),
+    ("viscose T-shirt", "6109.90", 25, 7),
+    ("leather handbag", "4202.21", 25, 7),
+  ]) + """
     2026-10-02,white terry bath towel,6302.60
     2026-11-03,grey terry bath towel,6302.60
     2026-11-20,terry hand towel,6302.60
@@ -1091,7 +1066,7 @@ test "a precedent is against the suggestion if neither code begins the other" wi
 }
 
 test "neither a deeper code nor a retired one is against the suggestion" with scenarios {
-  past = shipments() + "2026-01-01,T-shirt,6109.90\n2026-01-01,T-shirt,8517.12\n"
+  past = history_of(mixed_goods) + "2026-01-01,T-shirt,6109.90\n2026-01-01,T-shirt,8517.12\n"
   with_files(past, code_list, () => {
     printed = tariff("suggest --precedents 2 'T-shirt'").stdout
     expect printed.starts_with("T-shirt\n  Suggestion    6109 ")
@@ -1152,8 +1127,8 @@ test "CSV ends with four columns for each precedent, and unused ones are empty" 
       "precedent_1_code|precedent_1_date|precedent_1_description|precedent_1_notes"
         + "|precedent_2_code|precedent_2_date|precedent_2_description|precedent_2_notes",
       "'6109.90|2026-12-01|cotton T-shirt MX-5|same; against the suggestion||||",
-      "'6109.90|2026-09-01|viscose T-shirt p77|similar"
-        + "|'6109.90|2026-09-01|viscose T-shirt p80|similar",
+      "'6109.90|2026-09-01|viscose T-shirt p58|similar"
+        + "|'6109.90|2026-09-01|viscose T-shirt p59|similar",
       "retired code|2026-12-03|suede clutch|same||||",
       "|||||||",
     ]
@@ -1161,11 +1136,15 @@ test "CSV ends with four columns for each precedent, and unused ones are empty" 
 }
 
 test "a spreadsheet won't run a precedent's description" with scenarios {
-  with_files(shipments() + "2026-12-03,\"=felt(\"\"hat\"\",\nred)\",6109.10\n", code_list, () => {
-    printed = csv.rows(tariff("suggest --csv --precedents 1 'red felt hat'").stdout, ',')
-    expect printed.size == 2
-    expect printed[1][8..] == ["'6109.10", "2026-12-03", "'=felt(\"hat\",\nred)", "same"]
-  })
+  with_files(
+    history_of(mixed_goods) + "2026-12-03,\"=felt(\"\"hat\"\",\nred)\",6109.10\n",
+    code_list,
+    () => {
+      printed = csv.rows(tariff("suggest --csv --precedents 1 'red felt hat'").stdout, ',')
+      expect printed.size == 2
+      expect printed[1][8..] == ["'6109.10", "2026-12-03", "'=felt(\"hat\",\nred)", "same"]
+    },
+  )
 }
 
 test "a precedent says what its code was, but only if that has changed" with scenarios {
