@@ -2,16 +2,31 @@
 import csv
 import server/scenarios { CommandResult, run_command, write_file }
 
+// Tests rely on 4202.29 and 8517.12 being retired, and on 6110.11 and 7318 having no siblings. One
+// that needs another code adds a line to its own copy.
 const code_list = """
   code,title
+  42,Leather and travel goods
+  4202.21,Handbags of leather
+  4202.22,Handbags of textile
+  61,Knitted clothing
+  6102.10,Coats of wool
   6109,T-shirts
-  6109.10,Of cotton
-  6109.90,Of other materials
-  6110.11,Wool sweaters
-  6110.20,Cotton sweaters
+  6109.10,T-shirts of cotton
+  6109.90,Other T-shirts
+  6110.11,Sweaters of wool
+  6115,Socks and hosiery
+  6115.95,Socks of cotton
+  6115.99,Other socks
+  6302.60,Towels of terry
+  6302.91,Other towels of cotton
+  6403.99,Leather footwear
   7318.15,Bolts
   7318.16,Nuts
+  8517,Telephones
   8517.13,Smartphones
+  9503.00,Toys
+
   """
 
 // A description, its code, and how many shipments of it are trained on and tested with.
@@ -46,7 +61,11 @@ fn with_files(past: Text, list: Text, scene: fn()) {
   scenarios.run(main, autostart: false, files: [("h", past), ("c", list)], scene)
 }
 
-fn with_tool(scene: fn()) { with_files(history_of(mixed_goods), code_list, scene) }
+fn with_history(past: Text, scene: fn()) { with_files(past, code_list, scene) }
+
+fn with_mixed_goods(scene: fn()) {
+  with_files(history_of(mixed_goods), code_list + "6110.20,Sweaters of cotton\n", scene)
+}
 
 fn tariff(arguments: Str, input: Str = "") -> CommandResult {
   run_command("--history h --codes c {arguments}", input: input)
@@ -57,7 +76,7 @@ fn refusal(exit_code: u8, message: Str) -> CommandResult {
 }
 
 test "the report accounts for every shipment, and shows each depth" with scenarios {
-  with_tool(() => {
+  with_mixed_goods(() => {
     write_file(
       "h",
       history_of(mixed_goods) + """
@@ -88,7 +107,7 @@ test "the report accounts for every shipment, and shows each depth" with scenari
 }
 
 test "the options change the policy" with scenarios {
-  with_tool(() => {
+  with_mixed_goods(() => {
     expect tariff("report --accuracy 99").stdout.ends_with("""
            2     24       none
 
@@ -109,7 +128,7 @@ test "the options change the policy" with scenarios {
 }
 
 test "a history that can't be split is refused" with scenarios {
-  with_tool(() => {
+  with_mixed_goods(() => {
     expect tariff("report --test-from 2026-01-05")
       == refusal(1, "h: it has nothing to train on before the test shipments")
     expect tariff("report --test-from 2026-09-02")
@@ -121,7 +140,7 @@ test "a history that can't be split is refused" with scenarios {
 }
 
 test "a bad file or option is named" with scenarios {
-  with_tool(() => {
+  with_mixed_goods(() => {
     expect run_command("report --history h --codes x")
       == refusal(2, "\"x\": no such file or folder")
     expect tariff(
@@ -133,15 +152,15 @@ test "a bad file or option is named" with scenarios {
 }
 
 test "a suggestion shows its steps, their words and the alternatives" with scenarios {
-  with_tool(() => {
+  with_mixed_goods(() => {
     expect tariff(`suggest "Acme cotton T-shirt"`) == CommandResult {
       stdout: """
         Acme cotton T-shirt
-          Suggestion    6109.10  98.8%  Of cotton
+          Suggestion    6109.10  98.8%  T-shirts of cotton
           Tipped by     61       99.9%  cotton, tshirt
                         6109     99.5%  tshirt
                         6109.10  98.8%  cotton
-          Alternatives  6109.90   0.6%  Of other materials
+          Alternatives  6109.90   0.6%  Other T-shirts
                         6110      0.4%
           Stops there, as the current list goes no deeper.
           Unknown words: acme
@@ -166,13 +185,13 @@ table Case    | description: Str         | says: Str {
 
 test "each answer says why it went no further" with scenarios {
   asked = each(Case.all)
-  with_tool(() => {
+  with_mixed_goods(() => {
     expect tariff("suggest", input: asked.description).stdout.contains(asked.says)
   })
 }
 
 test "lines of input are answered as arguments are, up to one that isn't text" with scenarios {
-  with_tool(() => {
+  with_mixed_goods(() => {
     both = tariff("suggest bolt 'nylon T-shirt'")
     expect tariff("suggest", input: "bolt\r\nnylon T-shirt\n") == both
     expect run_command("suggest --history h --codes c", input: concat([
@@ -187,7 +206,7 @@ test "lines of input are answered as arguments are, up to one that isn't text" w
 }
 
 test "CSV has a row for every line, and no cell that a spreadsheet would run" with scenarios {
-  with_tool(() => {
+  with_mixed_goods(() => {
     printed = csv.rows(
       tariff("suggest --csv", input: "Acme cotton T-shirt\n\n=horse(\"a\",b)\n").stdout,
       ',',
@@ -196,7 +215,7 @@ test "CSV has a row for every line, and no cell that a spreadsheet would run" wi
     unknown = "none of its words was seen in training"
     expect printed.map(row => row.join("|")) == [
       "description|code|confidence|title|tipped_by|alternatives|stopped_because|unknown_words",
-      "Acme cotton T-shirt|'6109.10|98.8%|Of cotton|61: cotton, tshirt; 6109: tshirt; 6109.10: cotton"
+      "Acme cotton T-shirt|'6109.10|98.8%|T-shirts of cotton|61: cotton, tshirt; 6109: tshirt; 6109.10: cotton"
         + "|6109.90 (0.6%); 6110 (0.4%)|the current list goes no deeper|acme",
       "||||||{unknown}|",
       "'=horse(\"a\",b)||||||{unknown}|b, horse",
@@ -211,7 +230,7 @@ test "a damaged history is used or refused, and never crashes the tool" (
   var damaged = copy history_of(mixed_goods).bytes
   at = Int(position) % damaged.size
   if new_byte is some(byte) { damaged[at] = byte } else { damaged.truncate(at) }
-  with_tool(() => {
+  with_mixed_goods(() => {
     write_file("h", damaged)
     ran = tariff("suggest 'cotton T-shirt'")
     if damaged.utf8() is none {
@@ -224,19 +243,6 @@ test "a damaged history is used or refused, and never crashes the tool" (
   })
 }
 
-// A shop that has imported bags and clothes, but never shoes or coats.
-const shop_list = """
-  code,title
-  42,Leather and travel goods
-  4202,Bags
-  4202.21,Handbags of leather
-  4202.22,Handbags of textile
-  61,Knitted clothing
-  6109.10,T-shirts of cotton
-  6110.11,Sweaters of wool
-  6403.99,Leather footwear
-  """
-
 // Ships each product in black as often as in red, so that neither color tips a step. The counts are
 // for each color.
 fn black_and_red(products: [(Text, Text)], trained: Int, tested: Int) -> List<Goods> {
@@ -247,12 +253,12 @@ fn black_and_red(products: [(Text, Text)], trained: Int, tested: Int) -> List<Go
 
 const bags: List<(Text, Text)> = [("leather handbag", "4202.21"), ("canvas handbag", "4202.22")]
 const clothes: List<(Text, Text)> = [("cotton T-shirt", "6109.10"), ("wool sweater", "6110.11")]
+
+// A shop that has imported bags and clothes, but never shoes or coats.
 const bags_and_clothes: List<Goods> = black_and_red(bags + clothes, 8, 3)
 
-fn with_shop(past: Text, scene: fn()) { with_files(past, shop_list, scene) }
-
 test "a familiar material doesn't classify unfamiliar goods" with scenarios {
-  with_shop(history_of(bags_and_clothes), () => {
+  with_history(history_of(bags_and_clothes), () => {
     expect tariff("suggest 'leather shoes' 'wool coat'").stdout == """
       leather shoes
         No suggestion, as only one word, leather, points to 42, and an unknown word may name the goods.
@@ -272,7 +278,7 @@ test "a familiar material doesn't classify unfamiliar goods" with scenarios {
 }
 
 test "neither a neutral word nor a repeat is a second tipping word" with scenarios {
-  with_shop(history_of(bags_and_clothes), () => {
+  with_history(history_of(bags_and_clothes), () => {
     expect tariff("suggest 'black leather shoes' 'leather LEATHER shoes'").stdout == """
       black leather shoes
         No suggestion, as only one word, leather, points to 42, and an unknown word may name the goods.
@@ -293,7 +299,7 @@ test "neither a neutral word nor a repeat is a second tipping word" with scenari
 
 test "beside a new brand, the chapter needs two tipping words and deeper steps don't"
     with scenarios {
-  with_shop(history_of(bags_and_clothes), () => {
+  with_history(history_of(bags_and_clothes), () => {
     expect tariff("suggest 'Acme leather handbag' 'Acme handbag'").stdout == """
       Acme leather handbag
         Suggestion    4202.21  98.7%  Handbags of leather
@@ -316,7 +322,7 @@ test "beside a new brand, the chapter needs two tipping words and deeper steps d
 }
 
 test "one tipping word is enough alone, or beside a part number" with scenarios {
-  with_shop(history_of(bags_and_clothes), () => {
+  with_history(history_of(bags_and_clothes), () => {
     expect tariff("suggest 'sweater XK200' sweater").stdout == """
       sweater XK200
         Suggestion    6110.11  97.5%  Sweaters of wool
@@ -324,7 +330,7 @@ test "one tipping word is enough alone, or beside a part number" with scenarios 
                       6110     97.5%  sweater
                       6110.11  97.5%  (the only branch used)
         Alternatives  42        1.2%  Leather and travel goods
-                      6109      1.2%
+                      6109      1.2%  T-shirts
         Stops there, as the current list goes no deeper.
         Unknown words: xk200
 
@@ -334,7 +340,7 @@ test "one tipping word is enough alone, or beside a part number" with scenarios 
                       6110     97.5%  sweater
                       6110.11  97.5%  (the only branch used)
         Alternatives  42        1.2%  Leather and travel goods
-                      6109      1.2%
+                      6109      1.2%  T-shirts
         Stops there, as the current list goes no deeper.
 
 
@@ -343,7 +349,7 @@ test "one tipping word is enough alone, or beside a part number" with scenarios 
 }
 
 test "no tipping word, or mostly unknown words, is the reason where it applies" with scenarios {
-  with_shop(history_of(bags_and_clothes), () => {
+  with_history(history_of(bags_and_clothes), () => {
     expect tariff("suggest 'black shoes' 'cotton bed sheet'").stdout == """
       black shoes
         No suggestion, as no word sets the likeliest branch apart from the next.
@@ -364,7 +370,7 @@ test "no tipping word, or mostly unknown words, is the reason where it applies" 
 
 test "if training has one chapter, an unknown word calls for two known ones" with scenarios {
   past = history_of(black_and_red(clothes, 8, 5))
-  with_shop(past, () => {
+  with_history(past, () => {
     expect tariff("suggest 'wool coat' 'Acme wool sweater'").stdout == """
       wool coat
         No suggestion, as only one word, wool, points to 61, and an unknown word may name the goods.
@@ -387,7 +393,7 @@ test "if training has one chapter, an unknown word calls for two known ones" wit
 test "a test shipment whose chapter would rest on one word isn't tried" with scenarios {
   past = history_of(bags_and_clothes)
     + "2026-09-01,leather shoes,6403.99\n2026-09-01,Acme leather handbag,4202.21\n"
-  with_shop(past, () => {
+  with_history(past, () => {
     expect tariff("report").stdout == """
       Shipments:
       64  trained on, from before 2026-09-01
@@ -407,7 +413,7 @@ test "a test shipment whose chapter would rest on one word isn't tried" with sce
 
 test "CSV names the lone word too, even if the chapter has no threshold" with scenarios {
   accuracy = each(95, 99)
-  with_shop(history_of(bags_and_clothes), () => {
+  with_history(history_of(bags_and_clothes), () => {
     printed = csv.rows(tariff("suggest --csv --accuracy {accuracy} 'leather shoes'").stdout, ',')
     expect printed[1].join("|")
       == "leather shoes|||||42 (98.7%); 61 (1.2%)"
@@ -423,7 +429,7 @@ test "the report counts the tests that were wrong, and those that fell short" wi
       ("wool sweater", "6110", 0, 2),
     ]
   )
-  with_shop(past, () => {
+  with_history(past, () => {
     expect tariff("report").stdout == """
       Shipments:
       64  trained on, from before 2026-09-01
@@ -444,7 +450,7 @@ test "the report counts the tests that were wrong, and those that fell short" wi
 test "a depth that the later shipments contradict is neither reported nor suggested"
     with scenarios {
   past = history_of(bags_and_clothes + [("cotton T-shirt", "6109.90", 0, 2)])
-  with_shop(past, () => {
+  with_history(past, () => {
     expect tariff("report").stdout.contains("Suggestions can go as deep as 4 digits.")
     row = csv.rows(tariff("suggest --csv 'cotton T-shirt'").stdout, ',')[1]
     expect row[1] == "6109" and row[6] == "testing hasn't shown that 6 digits can be trusted"
@@ -453,7 +459,7 @@ test "a depth that the later shipments contradict is neither reported nor sugges
 
 test "one early shipment doesn't push a bulk import into the tests" with scenarios {
   past = history_of(black_and_red(bags + clothes, 12, 3)) + "2025-12-01,wool sweater,6110.11\n"
-  with_shop(past, () => {
+  with_history(past, () => {
     expect tariff("report").stdout.lines()[1..3]
       == ["97  trained on, from before 2026-09-01", "24  tested with, from that date on"]
   })
@@ -463,7 +469,7 @@ test "a trained description isn't tested for being typed with other marks" with 
   retyped = each("men's wool sweater™", "men´s wool sweater")
   past = history_of(bags_and_clothes)
     + "2026-01-05,men's wool sweater,6110.11\n2026-09-01,{retyped},6110.11\n"
-  with_shop(past, () => {
+  with_history(past, () => {
     expect tariff("report").stdout.lines()[1..4] == [
       "65  trained on, from before 2026-09-01",
       "24  tested with, from that date on",
@@ -472,25 +478,8 @@ test "a trained description isn't tested for being typed with other marks" with 
   })
 }
 
-const clothing_list = """
-  code,title
-  42,Leather and travel goods
-  4202.21,Handbags of leather
-  61,Knitted clothing
-  6101.20,
-  6103.32,
-  6104.42,
-  6105.10,
-  6106.10,
-  6107.11,
-  6108.31,
-  6109.10,
-  6110.20,
-  6115.95,
-  """
-
 test "one handbag among ten kinds of clothing doesn't stop their suggestions" with scenarios {
-  past = history_of([
+  goods: List<Goods> = [
     ("coat", "6101.20", 6, 3),
     ("jacket", "6103.32", 7, 3),
     ("dress", "6104.42", 8, 3),
@@ -500,29 +489,30 @@ test "one handbag among ten kinds of clothing doesn't stop their suggestions" wi
     ("nightdress", "6108.31", 12, 3),
     ("T-shirt", "6109.10", 13, 3),
     ("socks", "6115.95", 14, 3),
-    ("sweater", "6110.20", 6, 3),
-    ("ribbed sweater", "6110.20", 5, 0),
-    ("hooded sweater", "6110.20", 4, 0),
+    ("sweater", "6110.11", 6, 3),
+    ("ribbed sweater", "6110.11", 5, 0),
+    ("hooded sweater", "6110.11", 4, 0),
     ("leather handbag", "4202.21", 1, 0),
-  ])
-  with_files(past, clothing_list, () => {
+  ]
+  list = code_list + goods.map(((_, code, _, _)) => "{code},\n").join("")
+  with_files(history_of(goods), list, () => {
     asked = "sweater 'Acme ribbed sweater' 'Acme hooded sweater' 'leather handbag'"
     expect tariff("suggest {asked}").stdout == """
       sweater
-        Suggestion    6110.20  89.3%
+        Suggestion    6110.11  89.3%  Sweaters of wool
         Tipped by     61       99.4%  sweater
                       6110     89.3%  sweater
-                      6110.20  89.3%  (the only branch used)
-        Alternatives  6115      1.1%
-                      6109      1.1%
+                      6110.11  89.3%  (the only branch used)
+        Alternatives  6115      1.1%  Socks and hosiery
+                      6109      1.1%  T-shirts
                       6108      1.1%
         Stops there, as the current list goes no deeper.
 
       Acme ribbed sweater
-        Suggestion  6110.20  98.9%
+        Suggestion  6110.11  98.9%  Sweaters of wool
         Tipped by   61       99.5%  sweater, ribbed
                     6110     98.9%  sweater, ribbed
-                    6110.20  98.9%  (the only branch used)
+                    6110.11  98.9%  (the only branch used)
         Stops there, as the current list goes no deeper.
         Unknown words: acme
 
@@ -552,7 +542,7 @@ test "a word that the runner-up lacks doesn't tip if it's common in a third bran
     ("navy boots", "6403.99", 1, 0),
     ("large wool sweater", "6110.11", 4, 0),
   ])
-  with_shop(past, () => {
+  with_history(past, () => {
     expect tariff("suggest 'large navy' 'large grey'").stdout == """
       large navy
         No suggestion, as no word sets the likeliest branch apart from the next.
@@ -567,18 +557,6 @@ test "a word that the runner-up lacks doesn't tip if it's common in a third bran
   })
 }
 
-const list_with_coats = """
-  code,title
-  42,Leather and travel goods
-  4202.21,Handbags of leather
-  4202.22,Handbags of textile
-  61,Knitted clothing
-  6102.10,Coats of wool
-  6109.10,T-shirts of cotton
-  6109.90,Other T-shirts
-  6110.11,Sweaters of wool
-  """
-
 test "a heading whose tests all went elsewhere is withheld, and they aren't tried" with scenarios {
   past = history_of([
     ("leather handbag", "4202.21", 14, 7),
@@ -587,7 +565,7 @@ test "a heading whose tests all went elsewhere is withheld, and they aren't trie
     ("wool sweater", "6110.11", 18, 0),
     ("wool sweater", "6102.10", 0, 5),
   ])
-  with_files(past, list_with_coats, () => {
+  with_history(past, () => {
     expect tariff("suggest --accuracy 90 'wool sweater' 'cotton T-shirt'").stdout == """
       wool sweater
         Suggestion    61    99.9%  Knitted clothing
@@ -632,7 +610,7 @@ test "2 right of 5 withholds a branch, but 3 of 6 or 0 of 4 doesn't" with scenar
     ("wool sweater", "6110.11", 18, 2),
     ("wool sweater", "6102.10", 0, 3),
   ])
-  with_files(past, list_with_coats, () => {
+  with_history(past, () => {
     expect tariff("report --accuracy 80").stdout == """
       Shipments:
       60  trained on, from before 2026-09-01
@@ -662,7 +640,7 @@ test "withheld branches are reported in tariff order, whatever their depths" wit
     ("leather handbag", "4202.21", 14, 0),
     ("cotton T-shirt", "6109.10", 16, 30),
   ])
-  with_shop(past, () => {
+  with_history(past, () => {
     expect tariff("report").stdout.lines().last_items(4) == [
       "A depth needs 20 tests to pass, with 95% right.",
       "Withheld: 4202.22 was right in only 0 of its 8 tests.",
@@ -684,7 +662,7 @@ test "a depth whose only tested branch is withheld has no row, but still names i
     ("wool sweater", "6110.11", 40, 0),
     ("wool sweater", "6109.10", 0, 20),
   ])
-  with_shop(past, () => {
+  with_history(past, () => {
     expect tariff("report").stdout == """
       Shipments:
       80  trained on, from before 2026-09-01
@@ -706,18 +684,6 @@ test "a depth whose only tested branch is withheld has no row, but still names i
   })
 }
 
-const list_with_socks = """
-  code,title
-  42,Leather and travel goods
-  4202.21,Handbags of leather
-  4202.22,Handbags of textile
-  61,Knitted clothing
-  6110.11,Sweaters of wool
-  6115,Socks and hosiery
-  6115.95,Socks of cotton
-  6115.99,Other socks
-  """
-
 const bags_and_socks: List<Goods> = [
   ("leather handbag", "4202.21", 14, 5),
   ("canvas handbag", "4202.22", 7, 5),
@@ -729,7 +695,7 @@ const bags_and_socks: List<Goods> = [
 
 test "an unknown word stops the step to the only branch used, if the list has others"
     with scenarios {
-  with_files(history_of(bags_and_socks), list_with_socks, () => {
+  with_history(history_of(bags_and_socks), () => {
     asked = "'silk ankle socks' 'zip silk ankle socks' 'ankle socks XK200' 'Acme wool sweater'"
     expect tariff("suggest {asked}").stdout == """
       silk ankle socks
@@ -770,7 +736,7 @@ test "an unknown word stops the step to the only branch used, if the list has ot
 }
 
 test "a hyphenated part number stops nothing, and non-leather isn't leather" with scenarios {
-  with_files(history_of(bags_and_socks), list_with_socks, () => {
+  with_history(history_of(bags_and_socks), () => {
     asked = """
       sweater TS-100-BLK-XL
       leather shoes-42
@@ -824,25 +790,15 @@ test "either file may have a code of 16 digits, and is refused for a longer one"
   longest = "6115.99.00.00.00.00.00"
   too_long = longest + each("1", ".10", "0".repeat(40_000))
   past = history_of(bags_and_socks) + "2026-01-05,hosiery,{longest}\n"
-  list = "{list_with_socks}\n{longest},Sixteen digits\n"
+  list = "{code_list}{longest},Sixteen digits\n"
   with_files(past, list, () => {
     expect tariff("report").exit_code == 0
     write_file("h", "{past}2026-01-05,tights,{too_long}\n")
     expect tariff("report") == refusal(1, "h: line 91: \"{too_long}\" has more than 16 digits")
     write_file("c", "{list}{too_long},More digits\n")
-    expect tariff("report") == refusal(1, "c: line 11: \"{too_long}\" has more than 16 digits")
+    expect tariff("report") == refusal(1, "c: line 23: \"{too_long}\" has more than 16 digits")
   })
 }
-
-const list_with_towels = """
-  code,title
-  4202.21,Handbags of leather
-  4202.22,Handbags of textile
-  6109.10,T-shirts of cotton
-  6109.90,T-shirts of other materials
-  6302.60,Towels of terry
-  6302.91,Other towels of cotton
-  """
 
 // The towels and the MX models are too new to be trained on.
 fn shirts_then_towels() -> Text {
@@ -861,7 +817,7 @@ fn shirts_then_towels() -> Text {
 }
 
 test "goods that were never trained on have precedents" with scenarios {
-  with_files(shirts_then_towels(), list_with_towels, () => {
+  with_history(shirts_then_towels(), () => {
     asked = "'White bath towel, terry' 'terry bath towel XK-200' 'wool coat'"
     expect tariff("suggest --precedents 3 {asked}").stdout == """
       White bath towel, terry
@@ -899,7 +855,7 @@ test "a precedent is the first row of its description's last day" with scenarios
     2026-03-01,tea towel,6302.60
     2026-01-05,cotton vest,6109.10
     """
-  with_files(past, list_with_towels, () => {
+  with_history(past, () => {
     asked = "'canvas tote' 'tea towel'"
     expect tariff("suggest --precedents 3 {asked}").stdout == """
       canvas tote
@@ -928,7 +884,7 @@ test "a precedent's code may be retired, disputed or short" with scenarios {
     2026-06-01,Waffle Towel,6302.60
     2026-03-01,mesh top,6109
     """
-  with_files(past, list_with_towels, () => {
+  with_history(past, () => {
     asked = "'suede clutch' 'waffle towel' 'mesh top'"
     expect tariff("suggest --precedents 3 {asked}").stdout == """
       suede clutch
@@ -965,7 +921,7 @@ test "rare words matter most to a precedent" with scenarios {
     2026-06-03,navy cotton vest,6109.10
     2026-06-04,12,6109.10
     """
-  with_files(past, list_with_towels, () => {
+  with_history(past, () => {
     asked = "'navy clutch' 'leather clutch' 'Acme suede clutch' 'Acme terry towel' XK-200 ZZ-9"
     expect tariff("suggest --precedents 3 {asked}").stdout == """
       navy clutch
@@ -1012,7 +968,7 @@ test "the closest precedent comes first" with scenarios {
     2026-02-01,cotton vest,6109.10
     2026-02-01,white towel,6302.91
     """
-  with_files(past, list_with_towels, () => {
+  with_history(past, () => {
     asked = "'bath towel' 'white bath towel'"
     expect tariff("suggest --precedents 5 {asked}").stdout == """
       bath towel
@@ -1037,7 +993,7 @@ test "the closest precedent comes first" with scenarios {
 }
 
 test "a precedent is against the suggestion if neither code begins the other" with scenarios {
-  with_files(shirts_then_towels(), list_with_towels, () => {
+  with_history(shirts_then_towels(), () => {
     asked = "'cotton T-shirt MX-5' 'cotton T-shirt MX-6'"
     expect tariff("suggest --precedents 1 {asked}").stdout == """
       cotton T-shirt MX-5
@@ -1045,7 +1001,7 @@ test "a precedent is against the suggestion if neither code begins the other" wi
         Tipped by     61       99.9%  tshirt, cotton
                       6109     99.9%  (the only branch used)
                       6109.10  99.2%  cotton
-        Alternatives  6109.90   0.7%  T-shirts of other materials
+        Alternatives  6109.90   0.7%  Other T-shirts
         Stops there, as the current list goes no deeper.
         Unknown words: mx5
         Precedent: 6109.90, 2026-12-01, "cotton T-shirt MX-5" (same; against the suggestion)
@@ -1055,7 +1011,7 @@ test "a precedent is against the suggestion if neither code begins the other" wi
         Tipped by     61       99.9%  tshirt, cotton
                       6109     99.9%  (the only branch used)
                       6109.10  99.2%  cotton
-        Alternatives  6109.90   0.7%  T-shirts of other materials
+        Alternatives  6109.90   0.7%  Other T-shirts
         Stops there, as the current list goes no deeper.
         Unknown words: mx6
         Precedent: 6109, 2026-12-02, "cotton T-shirt MX-6" (same)
@@ -1067,7 +1023,7 @@ test "a precedent is against the suggestion if neither code begins the other" wi
 
 test "neither a deeper code nor a retired one is against the suggestion" with scenarios {
   past = history_of(mixed_goods) + "2026-01-01,T-shirt,6109.90\n2026-01-01,T-shirt,8517.12\n"
-  with_files(past, code_list, () => {
+  with_history(past, () => {
     printed = tariff("suggest --precedents 2 'T-shirt'").stdout
     expect printed.starts_with("T-shirt\n  Suggestion    6109 ")
     expect printed.ends_with("""
@@ -1082,7 +1038,7 @@ test "neither a deeper code nor a retired one is against the suggestion" with sc
 test "a precedent's notes are in order, and its control characters are replaced" with scenarios {
   past = shirts_then_towels()
     + "2026-12-03,\"cotton\nT-shirt\u{1b} MX-7\",6109.90\n2026-12-03,cotton T-shirt MX-7,6109\n"
-  with_files(past, list_with_towels, () => {
+  with_history(past, () => {
     printed = tariff("suggest --accuracy 80 --precedents 1 'Z9 cotton T-shirt MX-7 A1'").stdout
     expect printed.ends_with(
       "\n  Precedent: 6109.90, 2026-12-03, \"cotton\u{fffd}T-shirt\u{fffd} MX-7\""
@@ -1093,7 +1049,7 @@ test "a precedent's notes are in order, and its control characters are replaced"
 
 test "precedents only add lines to an answer" with scenarios {
   input = Case.all.map(asked => asked.description).join("\n")
-  with_tool(() => {
+  with_mixed_goods(() => {
     lines = tariff("suggest --precedents 10", input).stdout.lines()
     expect lines.filter(line => not line.starts_with("  Precedent: ") and line != "  No precedent.")
       == tariff("suggest", input).stdout.lines()
@@ -1102,7 +1058,7 @@ test "precedents only add lines to an answer" with scenarios {
 
 test "a history is refused in the same way with precedents" with scenarios {
   row = each("", "2026-01-05,hat,65", "2026-02-30,hat,65", "2026-01-05,12,TBD")
-  with_files("date,description,code\n{row}", code_list, () => {
+  with_history("date,description,code\n{row}", () => {
     refused = tariff("suggest hat")
     expect refused.exit_code == 1 and tariff("suggest --precedents 1 hat") == refused
   })
@@ -1110,7 +1066,7 @@ test "a history is refused in the same way with precedents" with scenarios {
 
 test "only suggest takes a number of precedents, and only from 1 to 10" with scenarios {
   wrong = ["0", "11", "-1", "1.5", "some", ""].map(number => "suggest bolt --precedents {number}")
-  with_tool(() => {
+  with_mixed_goods(() => {
     for arguments in wrong + ["report --precedents 1"] {
       ran = tariff(arguments)
       expect ran.exit_code == 2 and ran.stdout == "" and ran.stderr.contains("precedents")
@@ -1120,7 +1076,7 @@ test "only suggest takes a number of precedents, and only from 1 to 10" with sce
 
 test "CSV ends with four columns for each precedent, and unused ones are empty" with scenarios {
   input = "cotton T-shirt MX-5\nviscose T-shirt\nsuede clutch\ncoat\n"
-  with_files(shirts_then_towels() + "2026-12-03,suede clutch,4202.29\n", list_with_towels, () => {
+  with_history(shirts_then_towels() + "2026-12-03,suede clutch,4202.29\n", () => {
     printed = csv.rows(tariff("suggest --csv --precedents 2", input).stdout, ',')
     expect printed.map(row => copy row[..8]) == csv.rows(tariff("suggest --csv", input).stdout, ',')
     expect printed.map(row => row[8..].join("|")) == [
@@ -1158,7 +1114,7 @@ test "a precedent says what its code was, but only if that has changed" with sce
     2026-05-01,tea towel,6302.91
     2026-07-01,cotton vest,6109.10
     """
-  with_files(past, list_with_towels, () => {
+  with_history(past, () => {
     expect tariff("suggest --precedents 2 'tea towel' 'cotton vest'").stdout == """
       tea towel
         No suggestion, as none of its words was seen in training.
@@ -1187,7 +1143,7 @@ test "the latest former code is noted, even if the code then changed back" with 
     2026-05-02,canvas tote,4202.22
     2026-07-02,canvas tote,4202.22
     """
-  with_files(past, list_with_towels, () => {
+  with_history(past, () => {
     expect tariff("suggest --precedents 1 'mesh top' 'canvas tote'").stdout == """
       mesh top
         No suggestion, as none of its words was seen in training.
@@ -1215,7 +1171,7 @@ test "of several former codes on one day, the file's first is noted" with scenar
     2026-03-02,mesh top,6109.10
     2026-06-02,mesh top,6109.90
     """
-  with_files(past, list_with_towels, () => {
+  with_history(past, () => {
     expect tariff("suggest --precedents 1 'waffle towel' 'mesh top'").stdout == """
       waffle towel
         No suggestion, as none of its words was seen in training.
@@ -1245,7 +1201,7 @@ test "disputed precedents share a note, which names none of their codes" with sc
     2026-07-01,mesh top,6109.90
     2026-07-01,mesh top,6109.10
     """
-  with_files(past, list_with_towels, () => {
+  with_history(past, () => {
     expect tariff("suggest --precedents 3 'waffle towel' 'mesh top'").stdout == """
       waffle towel
         No suggestion, as none of its words was seen in training.
@@ -1274,7 +1230,7 @@ test "a similar precedent is noted with its own former code" with scenarios {
     2026-06-01,grey bath towel,6302.60
     2026-04-01,white bath towel,6302.91
     """
-  with_files(past, list_with_towels, () => {
+  with_history(past, () => {
     expect tariff("suggest --precedents 3 'bath towel'").stdout == """
       bath towel
         No suggestion, as the likeliest branch, 63, has only 1 example.
@@ -1289,14 +1245,14 @@ test "a similar precedent is noted with its own former code" with scenarios {
 
 test "a former code is the last of a precedent's notes" with scenarios {
   past = shirts_then_towels() + "2026-11-15,cotton T-shirt MX-5,6109.10\n"
-  with_files(past, list_with_towels, () => {
+  with_history(past, () => {
     expect tariff("suggest --precedents 1 'cotton T-shirt MX-5'").stdout == """
       cotton T-shirt MX-5
         Suggestion    6109.10  99.2%  T-shirts of cotton
         Tipped by     61       99.9%  tshirt, cotton
                       6109     99.9%  (the only branch used)
                       6109.10  99.2%  cotton
-        Alternatives  6109.90   0.7%  T-shirts of other materials
+        Alternatives  6109.90   0.7%  Other T-shirts
         Stops there, as the current list goes no deeper.
         Unknown words: mx5
         Precedent: 6109.90, 2026-12-01, "cotton T-shirt MX-5" (same; against the suggestion; was 6109.10 on 2026-11-15)
@@ -1309,7 +1265,7 @@ test "a former code is the last of a precedent's notes" with scenarios {
 test "in CSV, a former code ends the notes and adds no column" with scenarios {
   past = shirts_then_towels() + "2026-11-15,cotton T-shirt MX-5,6109.10\n"
   input = "cotton T-shirt MX-5\nterry hand towel\n"
-  with_files(past, list_with_towels, () => {
+  with_history(past, () => {
     printed = csv.rows(tariff("suggest --csv --precedents 1", input).stdout, ',')
     expect printed.map(row => copy row[..8]) == csv.rows(tariff("suggest --csv", input).stdout, ',')
     expect printed.map(row => row[8..].join("|")) == [
@@ -1331,7 +1287,7 @@ test "a retired former code keeps its note and its date, but is never shown" wit
     2026-06-01,suede clutch,4202.21
     """
   notes = "same; was retired code on 2026-03-01"
-  with_files(past, list_with_towels, () => {
+  with_history(past, () => {
     paragraph = tariff("suggest --precedents 1 'suede clutch'").stdout
     expect paragraph.ends_with("  Precedent: 4202.21, 2026-06-01, \"suede clutch\" ({notes})\n\n")
     printed = csv.rows(tariff("suggest --csv --precedents 1 'suede clutch'").stdout, ',')
@@ -1588,7 +1544,7 @@ test "any option is refused a second time, on either side of the command" with s
   again = [
     "--history=h", "--codes=c", "--accuracy=95", "--min-examples=6", "--test-from=2026-08-01",
   ]
-  with_tool(() => {
+  with_mixed_goods(() => {
     expect tariff("{once} suggest bolt --csv --precedents 1").exit_code == 0
     expect tariff("suggest --csv bolt bolt -- --csv --csv").exit_code == 0
     for option in again {
