@@ -1,77 +1,27 @@
-// These tests run the real main on a simulated machine.
+// Runs the real main on a simulated machine, for the tests in end_to_end/.
 import csv
 import server/scenarios { CommandResult, run_command, write_file }
-
-// Tests rely on 4202.29 and 8517.12 being retired, and on 6110.11 and 7318 having no siblings. One
-// that needs another code adds a line to its own copy.
-const code_list = """
-  code,title
-  42,Leather and travel goods
-  4202.21,Handbags of leather
-  4202.22,Handbags of textile
-  61,Knitted clothing
-  6102.10,Coats of wool
-  6109,T-shirts
-  6109.10,T-shirts of cotton
-  6109.90,Other T-shirts
-  6110.11,Sweaters of wool
-  6115,Socks and hosiery
-  6115.95,Socks of cotton
-  6115.99,Other socks
-  6302.60,Towels of terry
-  6302.91,Other towels of cotton
-  6403.99,Leather footwear
-  7318.15,Bolts
-  7318.16,Nuts
-  8517,Telephones
-  8517.13,Smartphones
-  9503.00,Toys
-
-  """
-
-// A description, its code, and how many shipments of it are trained on and tested with.
-type Goods = (Text, Text, Int, Int)
-
-// A repeat wouldn't count as an example, so each shipment gets its own part number. They run p1, p2
-// and so on, through the goods in order.
-fn history_of(goods: [Goods]) -> Text {
-  var text = "date,description,code\n", part_number = 0
-  for (description, code, trained, tested) in goods {
-    for date in List.filled(trained, "2026-01-05") + List.filled(tested, "2026-09-01") {
-      part_number += 1
-      text.add("{date},{description} p{part_number},{code}\n")
-    }
-  }
-
-  text
+import ./end_to_end/fixtures {
+  Goods, bags, bags_and_clothes, bags_and_socks, black_and_red, clothes, code_list, history_of,
+  longer_codes, mixed_goods, sample_history, sample_list, shirts_then_towels,
 }
 
-// Wool sweaters are rare, the phones' code is retired, and the paddle is too new to be trained on.
-const mixed_goods: List<Goods> = [
-  ("steel bolt", "7318.15", 15, 6),
-  ("cotton T-shirt", "6109.10", 30, 12),
-  ("nylon T-shirt", "6109.90", 10, 6),
-  ("cotton sweater", "6110.20", 10, 0),
-  ("wool sweater", "6110.11", 4, 0),
-  ("mobile phone", "8517.12", 6, 0),
-  ("kayak paddle", "9506.29", 0, 1),
-]
-
-fn with_files(past: Text, list: Text, scene: fn()) {
+// On that machine, the file h is the history and c is the list.
+pub fn with_files(past: Text, list: Text, scene: fn()) {
   scenarios.run(main, autostart: false, files: [("h", past), ("c", list)], scene)
 }
 
-fn with_history(past: Text, scene: fn()) { with_files(past, code_list, scene) }
+pub fn with_history(past: Text, scene: fn()) { with_files(past, code_list, scene) }
 
-fn with_mixed_goods(scene: fn()) {
+pub fn with_mixed_goods(scene: fn()) {
   with_files(history_of(mixed_goods), code_list + "6110.20,Sweaters of cotton\n", scene)
 }
 
-fn tariff(arguments: Str, input: Str = "") -> CommandResult {
+pub fn tariff(arguments: Str, input: Str = "") -> CommandResult {
   run_command("--history h --codes c {arguments}", input: input)
 }
 
-fn refusal(exit_code: u8, message: Str) -> CommandResult {
+pub fn refusal(exit_code: u8, message: Str) -> CommandResult {
   CommandResult { exit_code, stderr: "tariff: {message}\n" }
 }
 
@@ -242,20 +192,6 @@ test "a damaged history is used or refused, and never crashes the tool" (
     }
   })
 }
-
-// Ships each product in black as often as in red, so that neither color tips a step. The counts are
-// for each color.
-fn black_and_red(products: [(Text, Text)], trained: Int, tested: Int) -> List<Goods> {
-  products.flat_map(((product, code)) => {
-    ["black", "red"].map(color => ("{color} {product}", code, trained, tested))
-  })
-}
-
-const bags: List<(Text, Text)> = [("leather handbag", "4202.21"), ("canvas handbag", "4202.22")]
-const clothes: List<(Text, Text)> = [("cotton T-shirt", "6109.10"), ("wool sweater", "6110.11")]
-
-// A shop that has imported bags and clothes, but never shoes or coats.
-const bags_and_clothes: List<Goods> = black_and_red(bags + clothes, 8, 3)
 
 test "a familiar material doesn't classify unfamiliar goods" with scenarios {
   with_history(history_of(bags_and_clothes), () => {
@@ -684,15 +620,6 @@ test "a depth whose only tested branch is withheld has no row, but still names i
   })
 }
 
-const bags_and_socks: List<Goods> = [
-  ("leather handbag", "4202.21", 14, 5),
-  ("canvas handbag", "4202.22", 7, 5),
-  ("nonwoven handbag", "4202.22", 8, 5),
-  ("cotton ankle socks", "6115.95", 16, 5),
-  ("wool sweater", "6110.11", 17, 5),
-  ("zip wool sweater", "6110.11", 1, 0),
-]
-
 test "an unknown word stops the step to the only branch used, if the list has others"
     with scenarios {
   with_history(history_of(bags_and_socks), () => {
@@ -798,22 +725,6 @@ test "either file may have a code of 16 digits, and is refused for a longer one"
     write_file("c", "{list}{too_long},More digits\n")
     expect tariff("report") == refusal(1, "c: line 23: \"{too_long}\" has more than 16 digits")
   })
-}
-
-// The towels and the MX models are too new to be trained on.
-fn shirts_then_towels() -> Text {
-  history_of([
-    ("cotton T-shirt", "6109.10", 25, 7),
-    ("viscose T-shirt", "6109.90", 25, 7),
-    ("leather handbag", "4202.21", 25, 7),
-  ]) + """
-    2026-10-02,white terry bath towel,6302.60
-    2026-11-03,grey terry bath towel,6302.60
-    2026-11-20,terry hand towel,6302.60
-    2026-12-01,cotton T-shirt MX-5,6109.90
-    2026-12-02,cotton T-shirt MX-6,6109
-
-    """
 }
 
 test "goods that were never trained on have precedents" with scenarios {
@@ -1295,9 +1206,6 @@ test "a retired former code keeps its note and its date, but is never shown" wit
   })
 }
 
-const sample_history: Str = embed "../examples/history.csv"
-const sample_list: Str = embed "../examples/codes.csv"
-
 test "a word from another heading stops a suggestion at its own" with scenarios {
   asked = "'organic wool T-shirt' 'organic wool cashmere jersey T-shirt'"
     + " 'organic cotton T-shirt' 'wool ankle socks'"
@@ -1557,17 +1465,6 @@ test "any option is refused a second time, on either side of the command" with s
     }
   })
 }
-
-const longer_codes = """
-  2026-09-01,whisk,7323.93.00
-  2026-09-01,ladle,3924.10.00.10
-  2026-10-01,ladle,7323.93
-  2026-09-01,handset,8517.12.00
-  2026-09-01,cotton T-shirt MX-5,6109.90.20
-  2026-09-01,sieve,7323.93.10
-  2026-09-01,sieve,7323.93.90
-  2026-09-01,clutch,4202.29.90
-  """
 
 test "a precedent whose code goes on below the list is under the listed one" with scenarios {
   asked = "whisk ladle handset 'cotton T-shirt MX-5' sieve clutch"
