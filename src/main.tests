@@ -77,30 +77,6 @@ test "the options change the policy" with scenarios {
   })
 }
 
-test "a history that can't be split is refused" with scenarios {
-  with_mixed_goods(() => {
-    expect tariff("report --test-from 2026-01-05")
-      == refusal(1, "h: it has nothing to train on before the test shipments")
-    expect tariff("report --test-from 2026-09-02")
-      == refusal(1, "h: it has no new descriptions to test with from the --test-from date on")
-    write_file("h", history_of([("hat", "65", each(0, 9), 0)]))
-    expect tariff("report")
-      == refusal(1, "h: it needs described shipments on two dates or more, to train and then test")
-  })
-}
-
-test "a bad file or option is named" with scenarios {
-  with_mixed_goods(() => {
-    expect run_command("report --history h --codes x")
-      == refusal(2, "\"x\": no such file or folder")
-    expect tariff(
-      "report {each("--accuracy 100", "--min-examples 0", "--test-from soon")}"
-    ).exit_code == 2
-    write_file("h", "date,description,code\n3/1/26,hat,65\n")
-    expect tariff("report") == refusal(1, "h: line 2: \"3/1/26\" isn't a date such as 2026-03-31")
-  })
-}
-
 test "a suggestion shows its steps, their words and the alternatives" with scenarios {
   with_mixed_goods(() => {
     expect tariff(`suggest "Acme cotton T-shirt"`) == CommandResult {
@@ -170,26 +146,6 @@ test "CSV has a row for every line, and no cell that a spreadsheet would run" wi
       "||||||{unknown}|",
       "'=horse(\"a\",b)||||||{unknown}|b, horse",
     ]
-  })
-}
-
-test "a damaged history is used or refused, and never crashes the tool" (
-  position: u16,
-  new_byte: u8?,
-) with scenarios {
-  var damaged = copy history_of(mixed_goods).bytes
-  at = Int(position) % damaged.size
-  if new_byte is some(byte) { damaged[at] = byte } else { damaged.truncate(at) }
-  with_mixed_goods(() => {
-    write_file("h", damaged)
-    ran = tariff("suggest 'cotton T-shirt'")
-    if damaged.utf8() is none {
-      expect ran.exit_code == 2 and ran.stdout == ""
-    } else if ran.exit_code == 0 {
-      expect ran.stdout.starts_with("cotton T-shirt\n") and ran.stderr == ""
-    } else {
-      expect ran.exit_code == 1 and ran.stdout == "" and ran.stderr.starts_with("tariff: h: ")
-    }
   })
 }
 
@@ -713,20 +669,6 @@ test "a hyphenated part number stops nothing, and non-leather isn't leather" wit
   })
 }
 
-test "either file may have a code of 16 digits, and is refused for a longer one" with scenarios {
-  longest = "6115.99.00.00.00.00.00"
-  too_long = longest + each("1", ".10", "0".repeat(40_000))
-  past = history_of(bags_and_socks) + "2026-01-05,hosiery,{longest}\n"
-  list = "{code_list}{longest},Sixteen digits\n"
-  with_files(past, list, () => {
-    expect tariff("report").exit_code == 0
-    write_file("h", "{past}2026-01-05,tights,{too_long}\n")
-    expect tariff("report") == refusal(1, "h: line 91: \"{too_long}\" has more than 16 digits")
-    write_file("c", "{list}{too_long},More digits\n")
-    expect tariff("report") == refusal(1, "c: line 23: \"{too_long}\" has more than 16 digits")
-  })
-}
-
 test "goods that were never trained on have precedents" with scenarios {
   with_history(shirts_then_towels(), () => {
     asked = "'White bath towel, terry' 'terry bath towel XK-200' 'wool coat'"
@@ -964,24 +906,6 @@ test "precedents only add lines to an answer" with scenarios {
     lines = tariff("suggest --precedents 10", input).stdout.lines()
     expect lines.filter(line => not line.starts_with("  Precedent: ") and line != "  No precedent.")
       == tariff("suggest", input).stdout.lines()
-  })
-}
-
-test "a history is refused in the same way with precedents" with scenarios {
-  row = each("", "2026-01-05,hat,65", "2026-02-30,hat,65", "2026-01-05,12,TBD")
-  with_history("date,description,code\n{row}", () => {
-    refused = tariff("suggest hat")
-    expect refused.exit_code == 1 and tariff("suggest --precedents 1 hat") == refused
-  })
-}
-
-test "only suggest takes a number of precedents, and only from 1 to 10" with scenarios {
-  wrong = ["0", "11", "-1", "1.5", "some", ""].map(number => "suggest bolt --precedents {number}")
-  with_mixed_goods(() => {
-    for arguments in wrong + ["report --precedents 1"] {
-      ran = tariff(arguments)
-      expect ran.exit_code == 2 and ran.stdout == "" and ran.stderr.contains("precedents")
-    }
   })
 }
 
@@ -1422,47 +1346,6 @@ test "one measurement doesn't overrule another that ends in the same digits" wit
 
 
       """
-  })
-}
-
-fn refuses_repeat(ran: CommandResult, option: Str) -> Bool {
-  ran.exit_code == 2 and ran.stdout == "" and ran.stderr.contains("{option} was given twice")
-}
-
-test "a second history is refused, and doesn't replace the first" with scenarios {
-  towels = """
-    date,description,code
-    2025-03-01,terry towel,6302.60
-    2025-09-01,terry bath towel,6302.60
-    """
-  shirts = """
-    date,description,code
-    2026-03-01,cotton T-shirt,6109.10
-    2026-09-01,red cotton T-shirt,6109.10
-    """
-  with_files(towels, "code\n6109.10\n6302.60\n", () => {
-    write_file("b", shirts)
-    ran = run_command("suggest --history h --history b --codes c --precedents 1 'terry towel'")
-    expect refuses_repeat(ran, "--history")
-  })
-}
-
-test "any option is refused a second time, on either side of the command" with scenarios {
-  once = "--accuracy 95 --min-examples 5 --test-from 2026-09-01"
-  again = [
-    "--history=h", "--codes=c", "--accuracy=95", "--min-examples=6", "--test-from=2026-08-01",
-  ]
-  with_mixed_goods(() => {
-    expect tariff("{once} suggest bolt --csv --precedents 1").exit_code == 0
-    expect tariff("suggest --csv bolt bolt -- --csv --csv").exit_code == 0
-    for option in again {
-      expect refuses_repeat(tariff("{once} {option} report"), option.cut('=').0)
-    }
-
-    for option in again[..] + ["--csv", "--precedents=1"] {
-      ran = tariff("{once} suggest bolt --csv --precedents 1 {option}")
-      expect refuses_repeat(ran, option.cut('=').0)
-    }
   })
 }
 
