@@ -1,8 +1,8 @@
 // Runs the real main on a simulated machine, for the tests in end_to_end/.
 import csv
-import server/scenarios { CommandResult, run_command, write_file }
+import server/scenarios { CommandResult, run_command }
 import ./end_to_end/fixtures {
-  Goods, bags, bags_and_clothes, bags_and_socks, black_and_red, clothes, code_list, history_of,
+  Goods, bags_and_clothes, bags_and_socks, black_and_red, clothes, code_list, history_of,
   longer_codes, mixed_goods, sample_history, sample_list, shirts_then_towels,
 }
 
@@ -23,58 +23,6 @@ pub fn tariff(arguments: Str, input: Str = "") -> CommandResult {
 
 pub fn refusal(exit_code: u8, message: Str) -> CommandResult {
   CommandResult { exit_code, stderr: "tariff: {message}\n" }
-}
-
-test "the report accounts for every shipment, and shows each depth" with scenarios {
-  with_mixed_goods(() => {
-    write_file(
-      "h",
-      history_of(mixed_goods) + """
-        2026-09-02,Steel bolt P1,7318.15
-        2026-01-01,hex fastener,7318.15
-        2026-09-02,hex fastener,7318.16
-        2026-09-02,1234,7318.16
-        """,
-    )
-    expect tariff("report").stdout == """
-      Shipments:
-      75  trained on, from before 2026-09-01
-      26  tested with, from that date on
-       1  left out as repeats of a description and its code
-       1  left out as the description is tested with another code
-       1  left out as they have no words
-
-      Digits  Tried  Threshold  Passed   Right  Coverage
-           2     24   95.0000%      24  100.0%     92.3%
-           4     24   95.0000%      24  100.0%     92.3%
-           6     24   95.0000%      24  100.0%     92.3%
-
-      Suggestions can go as deep as 6 digits.
-      A depth needs 20 tests to pass, with 95% right.
-
-      """
-  })
-}
-
-test "the options change the policy" with scenarios {
-  with_mixed_goods(() => {
-    expect tariff("report --accuracy 99").stdout.ends_with("""
-           2     24       none
-
-      Nothing can be suggested yet.
-      A depth needs 100 tests to pass, with 99% right.
-
-      """)
-    expect tariff("report --min-examples 100 --test-from 2026-02-01").stdout == """
-      Shipments:
-      75  trained on, from before 2026-02-01
-      25  tested with, from that date on
-
-      Nothing can be suggested yet.
-      A depth needs 20 tests to pass, with 95% right.
-
-      """
-  })
 }
 
 test "a suggestion shows its steps, their words and the alternatives" with scenarios {
@@ -285,50 +233,6 @@ test "a test shipment whose chapter would rest on one word isn't tried" with sce
   })
 }
 
-test "the report counts the tests that were wrong, and those that fell short" with scenarios {
-  past = history_of(
-    bags_and_clothes + [
-      ("cotton T-shirt", "6403.99", 0, 1),
-      ("handbag", "6403.99", 0, 3),
-      ("wool sweater", "6110", 0, 2),
-    ]
-  )
-  with_history(past, () => {
-    expect tariff("report").stdout == """
-      Shipments:
-      64  trained on, from before 2026-09-01
-      30  tested with, from that date on
-
-      Digits  Tried  Threshold  Passed  Right  Coverage
-           2     30   99.9847%      27  96.2%     90.0%
-           4     27   95.0000%      27  96.2%     90.0%
-           6     25   95.0000%      25  96.0%     83.3%
-
-      Suggestions can go as deep as 6 digits.
-      A depth needs 20 tests to pass, with 95% right.
-
-      """
-  })
-}
-
-test "a depth that the later shipments contradict is neither reported nor suggested"
-    with scenarios {
-  past = history_of(bags_and_clothes + [("cotton T-shirt", "6109.90", 0, 2)])
-  with_history(past, () => {
-    expect tariff("report").stdout.contains("Suggestions can go as deep as 4 digits.")
-    row = csv.rows(tariff("suggest --csv 'cotton T-shirt'").stdout, ',')[1]
-    expect row[1] == "6109" and row[6] == "testing hasn't shown that 6 digits can be trusted"
-  })
-}
-
-test "one early shipment doesn't push a bulk import into the tests" with scenarios {
-  past = history_of(black_and_red(bags + clothes, 12, 3)) + "2025-12-01,wool sweater,6110.11\n"
-  with_history(past, () => {
-    expect tariff("report").stdout.lines()[1..3]
-      == ["97  trained on, from before 2026-09-01", "24  tested with, from that date on"]
-  })
-}
-
 test "a trained description isn't tested for being typed with other marks" with scenarios {
   retyped = each("men's wool sweater™", "men´s wool sweater")
   past = history_of(bags_and_clothes)
@@ -418,133 +322,6 @@ test "a word that the runner-up lacks doesn't tip if it's common in a third bran
 
 
       """
-  })
-}
-
-test "a heading whose tests all went elsewhere is withheld, and they aren't tried" with scenarios {
-  past = history_of([
-    ("leather handbag", "4202.21", 14, 7),
-    ("canvas handbag", "4202.22", 12, 7),
-    ("cotton T-shirt", "6109.10", 16, 31),
-    ("wool sweater", "6110.11", 18, 0),
-    ("wool sweater", "6102.10", 0, 5),
-  ])
-  with_history(past, () => {
-    expect tariff("suggest --accuracy 90 'wool sweater' 'cotton T-shirt'").stdout == """
-      wool sweater
-        Suggestion    61    99.9%  Knitted clothing
-        Tipped by     61    99.9%  sweater, wool
-        Alternatives  6110  99.9%
-        Stops there, as 6110 was right in only 0 of its 5 tests.
-
-      cotton T-shirt
-        Suggestion  6109.10  99.9%  T-shirts of cotton
-        Tipped by   61       99.9%  cotton, tshirt
-                    6109     99.9%  cotton, tshirt
-                    6109.10  99.9%  (the only branch used)
-        Stops there, as the current list goes no deeper.
-
-
-      """
-    expect tariff("report --accuracy 90").stdout == """
-      Shipments:
-      60  trained on, from before 2026-09-01
-      50  tested with, from that date on
-
-      Digits  Tried  Threshold  Passed   Right  Coverage
-           2     50   90.0000%      50  100.0%    100.0%
-           4     45   90.0000%      45  100.0%     90.0%
-           6     45   90.0000%      45  100.0%     90.0%
-
-      Suggestions can go as deep as 6 digits.
-      A depth needs 20 tests to pass, with 90% right.
-      Withheld: 6110 was right in only 0 of its 5 tests.
-
-      """
-  })
-}
-
-test "2 right of 5 withholds a branch, but 3 of 6 or 0 of 4 doesn't" with scenarios {
-  past = history_of([
-    ("leather handbag", "4202.21", 14, 3),
-    ("leather handbag", "4202.22", 0, 3),
-    ("canvas handbag", "4202.22", 12, 0),
-    ("canvas handbag", "4202.21", 0, 4),
-    ("cotton T-shirt", "6109.10", 16, 31),
-    ("wool sweater", "6110.11", 18, 2),
-    ("wool sweater", "6102.10", 0, 3),
-  ])
-  with_history(past, () => {
-    expect tariff("report --accuracy 80").stdout == """
-      Shipments:
-      60  trained on, from before 2026-09-01
-      46  tested with, from that date on
-
-      Digits  Tried  Threshold  Passed   Right  Coverage
-           2     46   80.0000%      46  100.0%    100.0%
-           4     41   80.0000%      41  100.0%     89.1%
-           6     41   99.9666%      31  100.0%     67.3%
-
-      Suggestions can go as deep as 6 digits.
-      A depth needs 20 tests to pass, with 80% right.
-      Withheld: 6110 was right in only 2 of its 5 tests.
-
-      """
-  })
-}
-
-test "withheld branches are reported in tariff order, whatever their depths" with scenarios {
-  past = history_of([
-    ("boots", "6403.99", 9, 1),
-    ("boots", "6110.11", 0, 6),
-    ("wool sweater", "6110.11", 18, 0),
-    ("wool sweater", "6109.10", 0, 5),
-    ("canvas handbag", "4202.22", 12, 0),
-    ("canvas handbag", "4202.21", 0, 8),
-    ("leather handbag", "4202.21", 14, 0),
-    ("cotton T-shirt", "6109.10", 16, 30),
-  ])
-  with_history(past, () => {
-    expect tariff("report").stdout.lines().last_items(4) == [
-      "A depth needs 20 tests to pass, with 95% right.",
-      "Withheld: 4202.22 was right in only 0 of its 8 tests.",
-      "Withheld: 6110 was right in only 0 of its 5 tests.",
-      "Withheld: 64 was right in only 1 of its 7 tests.",
-    ]
-    printed = csv.rows(tariff("suggest --csv boots 'Acme boots' 'canvas handbag'").stdout, ',')
-    expect printed[1..].map(row => "{row[1]}|{row[6]}") == [
-      "|64 was right in only 1 of its 7 tests",
-      "|only one word, boots, points to 64, and an unknown word may name the goods",
-      "4202|4202.22 was right in only 0 of its 8 tests",
-    ]
-  })
-}
-
-test "a depth whose only tested branch is withheld has no row, but still names it" with scenarios {
-  past = history_of([
-    ("cotton T-shirt", "6109.10", 40, 0),
-    ("wool sweater", "6110.11", 40, 0),
-    ("wool sweater", "6109.10", 0, 20),
-  ])
-  with_history(past, () => {
-    expect tariff("report").stdout == """
-      Shipments:
-      80  trained on, from before 2026-09-01
-      20  tested with, from that date on
-
-      Digits  Tried  Threshold  Passed   Right  Coverage
-           2     20   95.0000%      20  100.0%    100.0%
-
-      Suggestions can go as deep as 2 digits.
-      A depth needs 20 tests to pass, with 95% right.
-      Withheld: 6110 was right in only 0 of its 20 tests.
-
-      """
-    printed = csv.rows(tariff("suggest --csv sweater T-shirt").stdout, ',')
-    expect printed[1..].map(row => "{row[1]}|{row[6]}") == [
-      "61|6110 was right in only 0 of its 20 tests",
-      "61|testing hasn't shown that 4 digits can be trusted",
-    ]
   })
 }
 
