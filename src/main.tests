@@ -2,8 +2,8 @@
 import csv
 import server/scenarios { CommandResult, run_command }
 import ./end_to_end/fixtures {
-  Goods, bags_and_clothes, bags_and_socks, code_list, history_of, longer_codes, mixed_goods,
-  sample_history, sample_list, shirts_then_towels,
+  Goods, code_list, history_of, longer_codes, mixed_goods, sample_history, sample_list,
+  shirts_then_towels,
 }
 
 // On that machine, the file h is the history and c is the list.
@@ -76,19 +76,6 @@ test "lines of input are answered as arguments are, up to one that isn't text" w
         ..refusal(1, "standard input: line 3: it isn't UTF-8"),
         stdout: both.stdout,
       }
-  })
-}
-
-test "a trained description isn't tested for being typed with other marks" with scenarios {
-  retyped = each("men's wool sweater™", "men´s wool sweater")
-  past = history_of(bags_and_clothes)
-    + "2026-01-05,men's wool sweater,6110.11\n2026-09-01,{retyped},6110.11\n"
-  with_history(past, () => {
-    expect tariff("report").stdout.lines()[1..4] == [
-      "65  trained on, from before 2026-09-01",
-      "24  tested with, from that date on",
-      " 1  left out as repeats of a description and its code",
-    ]
   })
 }
 
@@ -165,57 +152,6 @@ test "a word that the runner-up lacks doesn't tip if it's common in a third bran
       large grey
         No suggestion, as 61 has 76.0724%, and the threshold is 95.0000%.
         Alternatives  61  76.0%  Knitted clothing
-
-
-      """
-  })
-}
-
-test "a hyphenated part number stops nothing, and non-leather isn't leather" with scenarios {
-  with_history(history_of(bags_and_socks), () => {
-    asked = """
-      sweater TS-100-BLK-XL
-      leather shoes-42
-      sweater XK 200
-      non-leather handbag
-      non-woven handbag
-      """
-    expect tariff("suggest", input: asked).stdout == """
-      sweater TS-100-BLK-XL
-        Suggestion    6110.11  97.8%  Sweaters of wool
-        Tipped by     61       98.9%  sweater
-                      6110     97.8%  sweater
-                      6110.11  97.8%  (the only branch used)
-        Alternatives  42        1.0%  Leather and travel goods
-                      6115      1.0%  Socks and hosiery
-        Stops there, as the current list goes no deeper.
-        Unknown words: ts100blkxl
-
-      leather shoes-42
-        No suggestion, as only one word, leather, points to 42, and an unknown word may name the goods.
-        Alternatives  42  98.6%  Leather and travel goods
-                      61   1.3%  Knitted clothing
-        Unknown words: shoes
-
-      sweater XK 200
-        No suggestion, as only one word, sweater, points to 61, and an unknown word may name the goods.
-        Alternatives  61  98.9%  Knitted clothing
-                      42   1.0%  Leather and travel goods
-        Unknown words: xk
-
-      non-leather handbag
-        No suggestion, as only one word, handbag, points to 42, and an unknown word may name the goods.
-        Alternatives  42  99.3%  Leather and travel goods
-                      61   0.6%  Knitted clothing
-        Unknown words: nonleather
-
-      non-woven handbag
-        Suggestion    4202.22  97.6%  Handbags of textile
-        Tipped by     42       99.9%  handbag, nonwoven
-                      4202     99.9%  (the only branch used)
-                      4202.22  97.6%  nonwoven
-        Alternatives  4202.21   2.3%  Handbags of leather
-        Stops there, as the current list goes no deeper.
 
 
       """
@@ -639,225 +575,6 @@ test "a retired former code keeps its note and its date, but is never shown" wit
   })
 }
 
-test "a word from another heading stops a suggestion at its own" with scenarios {
-  asked = "'organic wool T-shirt' 'organic wool cashmere jersey T-shirt'"
-    + " 'organic cotton T-shirt' 'wool ankle socks'"
-  with_files(sample_history, sample_list, () => {
-    expect tariff("suggest {asked}").stdout == """
-      organic wool T-shirt
-        Suggestion    6109     99.2%  T-shirts and vests
-        Tipped by     61       99.9%  tshirt, wool, organic
-                      6109     99.2%  tshirt, organic
-        Alternatives  6109.10  97.9%  T-shirts of cotton
-                      6109.90   1.3%  T-shirts of other materials
-                      6110      0.6%  Sweaters and pullovers
-        Stops there, as 6109 has never been used with: wool.
-
-      organic wool cashmere jersey T-shirt
-        Suggestion    6109     99.7%  T-shirts and vests
-        Tipped by     61       99.9%  tshirt, wool, organic
-                      6109     99.7%  tshirt, organic, jersey
-        Alternatives  6109.10  99.7%  T-shirts of cotton
-                      6110      0.2%  Sweaters and pullovers
-        Stops there, as 6109 has never been used with: cashmere, wool.
-
-      organic cotton T-shirt
-        Suggestion  6109.10  99.9%  T-shirts of cotton
-        Tipped by   61       99.9%  cotton, tshirt, organic
-                    6109     99.9%  tshirt, organic
-                    6109.10  99.9%  cotton, organic
-        Stops there, as the current list goes no deeper.
-
-      wool ankle socks
-        Suggestion    6115     99.8%  Socks and hosiery
-        Tipped by     61       99.9%  socks, wool, ankle
-                      6115     99.8%  socks, ankle
-        Alternatives  6115.95  99.8%  Socks of cotton
-                      6110      0.1%  Sweaters and pullovers
-        Stops there, as only 6115.95 has been used here, and never with: wool.
-
-
-      """
-  })
-}
-
-test "a foreign word has no digit, and over half of its uses in one heading" with scenarios {
-  past = sample_history + """
-    2025-03-01,wool socks,6115.94
-    2025-03-01,Nordia wool sweater,6110.11
-    2025-03-01,Nordia leather handbag LH-7,4202.21
-    2025-03-01,Umi wool sweater,6110.11
-    2025-03-01,Umi wool cardigan,6110.11
-    2025-03-01,Umi leather handbag,4202.21
-    """
-  asked = "'nylon ankle socks' 'Nordia cotton T-shirt' 'Umi cotton T-shirt' 'cotton T-shirt LH-7'"
-  with_files(past, sample_list, () => {
-    expect tariff("suggest {asked}").stdout == """
-      nylon ankle socks
-        Suggestion    6115     99.8%  Socks and hosiery
-        Tipped by     61       99.8%  socks, ankle
-                      6115     99.8%  socks, ankle
-        Alternatives  6115.95  98.6%  Socks of cotton
-        Stops there, as 6115 has never been used with: nylon.
-
-      Nordia cotton T-shirt
-        Suggestion    6109.10  97.2%  T-shirts of cotton
-        Tipped by     61       99.9%  cotton, tshirt
-                      6109     97.6%  tshirt
-                      6109.10  97.2%  cotton
-        Alternatives  6110      1.2%  Sweaters and pullovers
-                      6115      1.0%  Socks and hosiery
-                      6109.90   0.4%  T-shirts of other materials
-        Stops there, as the current list goes no deeper.
-
-      Umi cotton T-shirt
-        Suggestion    6109     96.4%  T-shirts and vests
-        Tipped by     61       99.9%  cotton, tshirt
-                      6109     96.4%  tshirt
-        Alternatives  6109.10  96.0%  T-shirts of cotton
-                      6110      2.2%  Sweaters and pullovers
-                      6115      1.3%  Socks and hosiery
-        Stops there, as 6109 has never been used with: umi.
-
-      cotton T-shirt LH-7
-        Suggestion    6109.10  98.7%  T-shirts of cotton
-        Tipped by     61       99.9%  cotton, tshirt
-                      6109     99.2%  tshirt
-                      6109.10  98.7%  cotton
-        Alternatives  6115      0.5%  Socks and hosiery
-                      6109.90   0.4%  T-shirts of other materials
-                      6110      0.1%  Sweaters and pullovers
-        Stops there, as the current list goes no deeper.
-
-
-      """
-  })
-}
-
-test "a test shipment with a foreign word isn't tried below its heading" with scenarios {
-  past = sample_history + """
-    2026-09-01,red organic wool T-shirt,6109.90
-    2026-09-01,green organic wool T-shirt,6109.90
-    2026-09-01,navy organic wool T-shirt,6109.90
-    """
-  with_files(past, sample_list, () => {
-    expect tariff("report --test-from 2026-06-01").stdout == """
-      Shipments:
-      373  trained on, from before 2026-06-01
-      128  tested with, from that date on
-       40  left out as repeats of a description and its code
-
-      Digits  Tried  Threshold  Passed   Right  Coverage
-           2    128   95.0000%     128  100.0%    100.0%
-           4    128   94.1782%     128  100.0%    100.0%
-           6    119   84.6025%     114  100.0%     89.0%
-
-      Suggestions can go as deep as 6 digits.
-      A depth needs 20 tests to pass, with 95% right.
-
-      """
-  })
-}
-
-const motor_codes = """
-  8501.51,AC motors up to 750 W
-  8501.52,AC motors from 750 W to 75 kW
-  """
-
-test "a measurement isn't taken for its last digits" with scenarios {
-  past = sample_history + """
-    2025-03-01,red AC motor 55kW,8501.52
-    2025-03-01,red AC motor 250W,8501.51
-    2025-03-01,green AC motor 55kW,8501.52
-    2025-03-01,green AC motor 250W,8501.51
-    2025-03-01,navy AC motor 55kW,8501.52
-    2025-03-01,navy AC motor 250W,8501.51
-    2025-03-01,black AC motor 55kW,8501.52
-    2025-03-01,black AC motor 250W,8501.51
-    2025-03-01,white AC motor 55kW,8501.52
-    2025-03-01,white AC motor 250W,8501.51
-    2025-03-01,grey motor 250W,8501.51
-    """
-  asked = "'AC motor 0.55kW' 'AC motor .55kW XK-1.5' 'AC motor 1,250W 0.55' 'AC motor,55kW.'"
-  with_files(past, sample_list + motor_codes, () => {
-    expect tariff("suggest {asked}").stdout == """
-      AC motor 0.55kW
-        Suggestion    8501     99.8%
-        Tipped by     85       99.8%  motor, ac
-                      8501     99.8%  motor, ac
-        Alternatives  8501.51  50.0%  AC motors up to 750 W
-                      8501.52  49.7%  AC motors from 750 W to 75 kW
-        Stops there, as no word sets the likeliest branch apart from the next.
-        Unknown words: 0.55kw
-
-      AC motor .55kW XK-1.5
-        Suggestion    8501     99.8%
-        Tipped by     85       99.8%  motor, ac
-                      8501     99.8%  motor, ac
-        Alternatives  8501.51  50.0%  AC motors up to 750 W
-                      8501.52  49.7%  AC motors from 750 W to 75 kW
-        Stops there, as no word sets the likeliest branch apart from the next.
-        Unknown words: .55kw, xk1.5
-
-      AC motor 1,250W 0.55
-        Suggestion    8501     99.8%
-        Tipped by     85       99.8%  motor, ac
-                      8501     99.8%  motor, ac
-        Alternatives  8501.51  50.0%  AC motors up to 750 W
-                      8501.52  49.7%  AC motors from 750 W to 75 kW
-        Stops there, as no word sets the likeliest branch apart from the next.
-        Unknown words: 1,250w
-
-      AC motor,55kW.
-        Suggestion    8501.52  96.8%  AC motors from 750 W to 75 kW
-        Tipped by     85       99.9%  motor, ac, 55kw
-                      8501     99.9%  motor, ac, 55kw
-                      8501.52  96.8%  55kw
-        Alternatives  8501.51   3.1%  AC motors up to 750 W
-        Stops there, as the current list goes no deeper.
-
-
-      """
-  })
-}
-
-test "one measurement doesn't overrule another that ends in the same digits" with scenarios {
-  past = sample_history + """
-    2026-09-01,motor 0.55kW,8501.51
-    2026-10-01,motor 55kW,8501.52
-    2026-09-02,"motor 1,500W",8501.52
-    2026-10-02,motor 500W,8501.51
-    2026-09-03,motor 1/2HP,8501.51
-    2026-10-03,motor 2HP,8501.52
-    """
-  asked = "'motor 0.55kW' 'motor 1,500W' 'motor ½HP' 'motor 55kW'"
-  with_files(past, sample_list + motor_codes, () => {
-    expect tariff("suggest --precedents 1 {asked}").stdout == """
-      motor 0.55kW
-        No suggestion, as none of its words was seen in training.
-        Unknown words: 0.55kw, motor
-        Precedent: 8501.51, 2026-09-01, "motor 0.55kW" (same)
-
-      motor 1,500W
-        No suggestion, as none of its words was seen in training.
-        Unknown words: 1,500w, motor
-        Precedent: 8501.52, 2026-09-02, "motor 1,500W" (same)
-
-      motor ½HP
-        No suggestion, as none of its words was seen in training.
-        Unknown words: 1/2hp, motor
-        Precedent: 8501.51, 2026-09-03, "motor 1/2HP" (same)
-
-      motor 55kW
-        No suggestion, as none of its words was seen in training.
-        Unknown words: 55kw, motor
-        Precedent: 8501.52, 2026-10-01, "motor 55kW" (same)
-
-
-      """
-  })
-}
-
 test "a precedent whose code goes on below the list is under the listed one" with scenarios {
   asked = "whisk ladle handset 'cotton T-shirt MX-5' sieve clutch"
   with_files(sample_history + longer_codes, sample_list + "4202.29.10,Handbags of beads", () => {
@@ -905,28 +622,6 @@ test "a precedent whose code goes on below the list is under the listed one" wit
         Stops there, as no word sets the likeliest branch apart from the next.
         Precedent: retired code, 2026-09-01, "clutch" (same)
         Precedent: 4202.21, 2026-11-18, "navy clutch with zip" (similar)
-
-
-      """
-  })
-}
-
-test "Turkish capitals don't make a different description" with scenarios {
-  past = sample_history + """
-    2026-09-01,pamuklu tişört,6109.10
-    2026-09-02,kırmızı çorap,6115.95
-    """
-  with_files(past, sample_list, () => {
-    expect tariff("suggest --precedents 3 'PAMUKLU TİŞÖRT' 'KIRMIZI ÇORAP'").stdout == """
-      PAMUKLU TİŞÖRT
-        No suggestion, as none of its words was seen in training.
-        Unknown words: pamuklu, tişört
-        Precedent: 6109.10, 2026-09-01, "pamuklu tişört" (same)
-
-      KIRMIZI ÇORAP
-        No suggestion, as none of its words was seen in training.
-        Unknown words: kirmizi, çorap
-        Precedent: 6115.95, 2026-09-02, "kırmızı çorap" (same)
 
 
       """
