@@ -4,7 +4,7 @@ import server/scenarios
 import ../main { tariff, with_files, with_history, with_mixed_goods }
 import ./fixtures {
   bags_and_clothes, code_list, history_of, longer_codes, mixed_goods, sample_history, sample_list,
-  shirts_then_towels,
+  shirts_phones_and_toys, shirts_then_towels,
 }
 
 test "CSV has a row for every line, and no cell that a spreadsheet would run" with scenarios {
@@ -86,6 +86,37 @@ test "CSV says under too, with no mark, since a spreadsheet won't alter that" wi
       "under 7323.93|2026-09-01|whisk|same",
       "'7323.93|2026-10-01|ladle|same; was under 3924.10 on 2026-09-01",
       "retired code|2026-09-01|handset|same",
+    ]
+  })
+}
+
+test "each precedent's code is marked, or not, whatever the others in its row are" with scenarios {
+  past = history_of(shirts_phones_and_toys) + """
+    2026-09-01,whisk,7323.93.00
+    2026-03-01,ladle,7323.93.10
+    2026-10-01,ladle,7323.93
+    2026-09-02,handset,8517.12
+    2026-10-02,handset,8517.13
+    2026-10-03,=pager,8517.12
+    2026-10-04,cotton T-shirt MX-5,6109.90.20
+    2026-10-04,cotton T-shirt MX-5,6109.10
+    """
+  input = "whisk\nladle\nhandset\n=pager\n\ncotton T-shirt MX-5\n"
+  unknown = "none of its words was seen in training"
+  with_files(past, code_list + "7323.93,Household articles of stainless steel\n", () => {
+    printed = csv.rows(tariff("suggest --csv --precedents 2", input).stdout, ',')
+    expect printed[1..].map(row => row.join("|")) == [
+      "whisk||||||{unknown}|whisk|under 7323.93|2026-09-01|whisk|same||||",
+      "ladle||||||{unknown}|ladle"
+        + "|'7323.93|2026-10-01|ladle|same; was under 7323.93 on 2026-03-01||||",
+      "handset||||||{unknown}|handset"
+        + "|'8517.13|2026-10-02|handset|same; was retired code on 2026-09-02||||",
+      "'=pager||||||{unknown}|pager|retired code|2026-10-03|'=pager|same||||",
+      "||||||{unknown}|||||||||",
+      "cotton T-shirt MX-5|'6109.10|99.1%|T-shirts of cotton|61: tshirt, cotton; 6109.10: cotton"
+        + "|6109.90 (0.8%)|the current list goes no deeper|mx5"
+        + "|under 6109.90|2026-10-04|cotton T-shirt MX-5|same; disputed; against the suggestion"
+        + "|'6109.10|2026-10-04|cotton T-shirt MX-5|same; disputed",
     ]
   })
 }

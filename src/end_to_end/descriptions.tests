@@ -1,7 +1,9 @@
 // How marks, hyphens, measurements and capitals are read.
 import server/scenarios
 import ../main { tariff, with_files, with_history }
-import ./fixtures { bags_and_clothes, bags_and_socks, history_of, sample_history, sample_list }
+import ./fixtures {
+  bags_and_clothes, bags_and_socks, history_of, sample_history, sample_list, shirts_phones_and_toys,
+}
 
 test "a trained description isn't tested for being typed with other marks" with scenarios {
   retyped = each("men's wool sweater™", "men´s wool sweater")
@@ -182,6 +184,41 @@ test "Turkish capitals don't make a different description" with scenarios {
         No suggestion, as none of its words was seen in training.
         Unknown words: kirmizi, çorap
         Precedent: 6115.95, 2026-09-02, "kırmızı çorap" (same)
+
+
+      """
+  })
+}
+
+test "the rules for hyphens, measurements and marks hold side by side" with scenarios {
+  asked = """
+    shoes--XK-200--navy
+    XK-200-navy V-neck-42
+    bag-non-woven canon-lens non- slip
+    1½HP 1-1/2HP 0,55kW 1..5kW M8/M10 1.5-2.5
+    kid´s Größe™ İpek
+    """
+  with_history(history_of(shirts_phones_and_toys), () => {
+    expect tariff("suggest", input: asked).stdout == """
+      shoes--XK-200--navy
+        No suggestion, as none of its words was seen in training.
+        Unknown words: navy, shoes, xk200
+
+      XK-200-navy V-neck-42
+        No suggestion, as none of its words was seen in training.
+        Unknown words: navy, vneck, xk
+
+      bag-non-woven canon-lens non- slip
+        No suggestion, as none of its words was seen in training.
+        Unknown words: bag, canon, lens, non, nonwoven, slip
+
+      1½HP 1-1/2HP 0,55kW 1..5kW M8/M10 1.5-2.5
+        No suggestion, as none of its words was seen in training.
+        Unknown words: 0,55kw, 11/2hp, 5kw, m10, m8
+
+      kid´s Größe™ İpek
+        No suggestion, as none of its words was seen in training.
+        Unknown words: grösse, ipek, kids
 
 
       """

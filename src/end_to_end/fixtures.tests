@@ -83,6 +83,15 @@ pub const bags_and_socks: List<Goods> = [
   ("zip wool sweater", "6110.11", 1, 0),
 ]
 
+// The phones' code is retired, and the toys' is shorter than the list's.
+pub const shirts_phones_and_toys: List<Goods> = [
+  ("cotton T-shirt", "6109.10", 23, 14),
+  ("viscose T-shirt", "6109.90", 11, 6),
+  ("leather handbag", "4202.21", 17, 8),
+  ("mobile phone", "8517.12", 9, 0),
+  ("wooden toy", "9503", 7, 0),
+]
+
 // The towels and the MX models are too new to be trained on.
 pub fn shirts_then_towels() -> Text {
   history_of([

@@ -1,7 +1,7 @@
 // How a word that belongs to another heading stops a suggestion.
 import server/scenarios
 import ../main { tariff, with_files }
-import ./fixtures { sample_history, sample_list }
+import ./fixtures { code_list, history_of, sample_history, sample_list }
 
 test "a word from another heading stops a suggestion at its own" with scenarios {
   asked = "'organic wool T-shirt' 'organic wool cashmere jersey T-shirt'"
@@ -118,6 +118,63 @@ test "a test shipment with a foreign word isn't tried below its heading" with sc
 
       Suggestions can go as deep as 6 digits.
       A depth needs 20 tests to pass, with 95% right.
+
+      """
+  })
+}
+
+test "a foreign word is the reason ahead of a withheld branch or a missing threshold"
+    with scenarios {
+  past = history_of([
+    ("cotton T-shirt", "6109.10", 23, 40),
+    ("viscose T-shirt", "6109.90", 11, 0),
+    ("viscose T-shirt", "6109.10", 0, 6),
+    ("leather handbag", "4202.21", 17, 8),
+    ("heavy wool sweater", "6110.11.10", 13, 0),
+    ("fine wool sweater", "6110.11.90", 8, 0),
+    ("leather trim heavy wool sweater", "6110.11.10", 1, 0),
+    ("suede handbag", "4202.21", 2, 0),
+  ])
+  list = code_list + "6110.11.10,Heavy wool sweaters\n6110.11.90,Other wool sweaters\n"
+  asked = "'viscose T-shirt' 'suede viscose T-shirt'"
+    + " 'leather heavy wool sweater' 'suede heavy wool sweater'"
+  with_files(past, list, () => {
+    expect tariff("suggest --test-from 2026-09-01 {asked}").stdout == """
+      viscose T-shirt
+        Suggestion    6109     99.9%  T-shirts
+        Tipped by     61       99.9%  tshirt, viscose
+                      6109     99.9%  tshirt, viscose
+        Alternatives  6109.90  98.1%  Other T-shirts
+                      6109.10   1.8%  T-shirts of cotton
+        Stops there, as 6109.90 was right in only 0 of its 6 tests.
+
+      suede viscose T-shirt
+        Suggestion    6109     99.2%  T-shirts
+        Tipped by     61       99.2%  tshirt, viscose
+                      6109     99.2%  tshirt, viscose
+        Alternatives  6109.90  97.4%  Other T-shirts
+                      6109.10   1.7%  T-shirts of cotton
+                      42        0.7%  Leather and travel goods
+        Stops there, as 6109 has never been used with: suede.
+
+      leather heavy wool sweater
+        Suggestion    6110.11     99.9%  Sweaters of wool
+        Tipped by     61          99.9%  sweater, wool, heavy
+                      6110        99.9%  sweater, wool, heavy
+                      6110.11     99.9%  (the only branch used)
+        Alternatives  6110.11.10  99.6%  Heavy wool sweaters
+                      6110.11.90   0.3%  Other wool sweaters
+        Stops there, as testing hasn't shown that 8 digits can be trusted.
+
+      suede heavy wool sweater
+        Suggestion    6110.11     99.9%  Sweaters of wool
+        Tipped by     61          99.9%  sweater, wool, heavy
+                      6110        99.9%  sweater, wool, heavy
+                      6110.11     99.9%  (the only branch used)
+        Alternatives  6110.11.10  98.6%  Heavy wool sweaters
+                      6110.11.90   1.3%  Other wool sweaters
+        Stops there, as 6110 has never been used with: suede.
+
 
       """
   })

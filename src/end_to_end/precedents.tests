@@ -1,8 +1,10 @@
 // Which precedents are shown, in what order, and with what codes and notes.
+import csv
 import server/scenarios
 import ../main { tariff, with_files, with_history }
 import ./fixtures {
-  history_of, longer_codes, mixed_goods, sample_history, sample_list, shirts_then_towels,
+  code_list, history_of, longer_codes, mixed_goods, sample_history, sample_list,
+  shirts_phones_and_toys, shirts_then_towels,
 }
 
 test "goods that were never trained on have precedents" with scenarios {
@@ -286,5 +288,34 @@ test "a precedent's notes are in order, and its control characters are replaced"
       "\n  Precedent: 6109.90, 2026-12-03, \"cotton\u{fffd}T-shirt\u{fffd} MX-7\""
         + " (similar; lacks: a1, z9; disputed; against the suggestion)\n\n"
     )
+  })
+}
+
+test "a spreadsheet's export gives precedents with every kind of note" with scenarios {
+  plain = history_of(shirts_phones_and_toys) + """
+    2026-10-01,cotton T-shirt MX-7,4202.29
+    2026-12-03,cotton T-shirt MX-7,6109.90
+    2026-12-03,"T-shirt, cotton MX-7",6109
+    """
+  var exported = "\u{feff}Code;Entry;DATE;Description;Size, in cm\r\n;;;;\r\n"
+  for at, row in csv.rows(plain, ',')[1..] {
+    exported.add("{row[2].replace(".", " ")};{at + 1};{row[0]}; {row[1]} ;1,5\r\n")
+  }
+
+  with_files(exported, code_list.replace(",", "\t"), () => {
+    expect tariff("suggest --accuracy 80 --precedents 2 'cotton T-shirt MX-7 Z9'").stdout == """
+      cotton T-shirt MX-7 Z9
+        Suggestion    6109.10  99.1%  T-shirts of cotton
+        Tipped by     61       99.9%  tshirt, cotton
+                      6109     99.9%  (the only branch used)
+                      6109.10  99.1%  cotton
+        Alternatives  6109.90   0.8%  Other T-shirts
+        Stops there, as the current list goes no deeper.
+        Unknown words: mx7, z9
+        Precedent: 6109.90, 2026-12-03, "cotton T-shirt MX-7" (similar; lacks: z9; disputed; against the suggestion; was retired code on 2026-10-01)
+        Precedent: 6109, 2026-12-03, "T-shirt, cotton MX-7" (similar; lacks: z9; disputed; was retired code on 2026-10-01)
+
+
+      """
   })
 }

@@ -1,7 +1,7 @@
 // Files and options that the command refuses.
 import server/scenarios { CommandResult, run_command, write_file }
 import ../main { refusal, tariff, with_files, with_history, with_mixed_goods }
-import ./fixtures { bags_and_socks, code_list, history_of, mixed_goods }
+import ./fixtures { bags_and_socks, code_list, history_of, mixed_goods, shirts_phones_and_toys }
 
 test "a bad file or option is named" with scenarios {
   with_mixed_goods(() => {
@@ -117,5 +117,21 @@ test "a damaged history is used or refused, and never crashes the tool" (
     } else {
       expect ran.exit_code == 1 and ran.stdout == "" and ran.stderr.starts_with("tariff: h: ")
     }
+  })
+}
+
+test "a flag is refused a second time, even right after the first" with scenarios {
+  with_history(history_of(shirts_phones_and_toys), () => {
+    expect refuses_repeat(tariff("suggest --csv --csv 'cotton T-shirt'"), "--csv")
+  })
+}
+
+test "a history is refused for a code whose zeros a spreadsheet dropped" with scenarios {
+  with_history(history_of(shirts_phones_and_toys) + "2026-03-01,roasted coffee,901.9\n", () => {
+    expect tariff("report") == refusal(
+      1,
+      "h: line 97: \"901.9\" has an odd number of digits before its dot."
+        + " Did a spreadsheet drop a zero?",
+    )
   })
 }

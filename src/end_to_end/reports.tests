@@ -2,7 +2,9 @@
 import csv
 import server/scenarios { write_file }
 import ../main { tariff, with_history, with_mixed_goods }
-import ./fixtures { bags, bags_and_clothes, black_and_red, clothes, history_of, mixed_goods }
+import ./fixtures {
+  bags, bags_and_clothes, black_and_red, clothes, history_of, mixed_goods, shirts_phones_and_toys,
+}
 
 test "the report accounts for every shipment, and shows each depth" with scenarios {
   with_mixed_goods(() => {
@@ -97,5 +99,31 @@ test "one early shipment doesn't push a bulk import into the tests" with scenari
   with_history(past, () => {
     expect tariff("report").stdout.lines()[1..3]
       == ["97  trained on, from before 2026-09-01", "24  tested with, from that date on"]
+  })
+}
+
+test "a report with no threshold still accounts for every shipment" with scenarios {
+  past = history_of(shirts_phones_and_toys) + """
+    2026-09-02,Cotton T-shirt P1,6109.10
+    2026-02-01,canvas tote,4202.21
+    2026-09-02,canvas tote,4202.22
+    2026-09-03,1234,6109.10
+    """
+  with_history(past, () => {
+    expect tariff("report --accuracy 99").stdout == """
+      Shipments:
+      67  trained on, from before 2026-09-01
+      29  tested with, from that date on
+       1  left out as repeats of a description and its code
+       1  left out as the description is tested with another code
+       1  left out as they have no words
+
+      Digits  Tried  Threshold  Passed  Right  Coverage
+           2     28       none
+
+      Nothing can be suggested yet.
+      A depth needs 100 tests to pass, with 99% right.
+
+      """
   })
 }

@@ -1,7 +1,7 @@
 // What a suggestion shows, and how far it goes.
 import server/scenarios { CommandResult, run_command }
 import ../main { refusal, tariff, with_files, with_history, with_mixed_goods }
-import ./fixtures { Goods, code_list, history_of }
+import ./fixtures { Goods, code_list, history_of, shirts_phones_and_toys }
 
 test "a suggestion shows its steps, their words and the alternatives" with scenarios {
   with_mixed_goods(() => {
@@ -139,6 +139,26 @@ test "a word that the runner-up lacks doesn't tip if it's common in a third bran
       large grey
         No suggestion, as 61 has 76.0724%, and the threshold is 95.0000%.
         Alternatives  61  76.0%  Knitted clothing
+
+
+      """
+  })
+}
+
+test "a suggestion stops above a retired code, and where the training examples end" with scenarios {
+  with_history(history_of(shirts_phones_and_toys), () => {
+    expect tariff("suggest 'mobile phone' 'wooden toy'").stdout == """
+      mobile phone
+        Suggestion  8517  99.8%  Telephones
+        Tipped by   85    99.8%  mobile, phone
+                    8517  99.8%  (the only branch used)
+        Stops there, as the likeliest branch isn't in the current list.
+
+      wooden toy
+        Suggestion  9503  99.8%
+        Tipped by   95    99.8%  toy, wooden
+                    9503  99.8%  (the only branch used)
+        Stops there, as the training examples go no deeper.
 
 
       """
