@@ -94,17 +94,71 @@ fn Model.is_mostly_unknown(self, words: [Text]) -> Bool {
   words.count(word => @may_name_new_goods(word)) > words.count(word => @tree.knows(word))
 }
 
-// Returns the word that a step rests on, if there's just one. A step with no rival has no tipping
-// words, and rests on all the known ones.
-fn Model.lone_word(self, words: [Text], tipping_words: [Text]) -> Text? {
-  telling = if tipping_words.is_empty() {
+// A step with no rival has no tipping words, and rests on all the known ones.
+spec fn Model.rests_on(self, step: Step, word: Text) -> Bool {
+  if step.tipping_words.is_empty() { @tree.knows(word) } else { step.tipping_words.has(word) }
+}
+
+// Being the commoner branch isn't enough. If the leader has a rival, there's no step to it unless
+// something in the description points there.
+fn Model.tipped_step(
+  self,
+  parent: Str,
+  leader: Candidate,
+  rival: Candidate?,
+  words: [Text],
+) -> Step? {
+  claim (result is none)
+    == (rival is not none and not any word in words { @favors(parent, leader.prefix, rival, word) })
+  claim if result is some(step) {
+    step.to == leader and step.tipping_words.is_empty() == (rival is none)
+  }
+
+  claim if result is some(step) {
+    (every word in step.tipping_words { words.has(word) }) and every word in words {
+      @rests_on(step, word) == @favors(parent, leader.prefix, rival, word)
+    }
+  }
+
+  other = rival else return Step { to: leader, tipping_words: [] }
+  tipping_words = @tree.tipping_words(parent, leader.prefix, other.prefix, words, @min_examples)
+  if tipping_words.is_empty() { none } else { Step { to: leader, tipping_words } }
+}
+
+// With no rival, the model is certain of anything. But a word that's new to the only branch used
+// may mean that these goods are the first of another. The chapter has its own rule for unknown
+// words, which is `stop_for_lone_word`.
+fn Model.stop_for_stray_words(self, parent: Str, step: Step, words: [Text]) -> Stop? {
+  if not step.tipping_words.is_empty() { return none }
+  strays = words.filter(word => {
+    (@tree.knows(word) and not @tree.has_seen(step.to.prefix, word))
+      or (not parent.is_empty() and @may_name_new_goods(word))
+  })
+
+  if strays.is_empty() { none } else { :stray_words(step.to.prefix, strays) }
+}
+
+// To an importer of handbags, "leather shoes" would otherwise read as just "leather".
+fn Model.stop_for_lone_word(self, parent: Str, step: Step, words: [Text]) -> Stop? {
+  proved require every word in step.tipping_words { words.has(word) }
+  proved require any word in words { @rests_on(step, word) }
+
+  claim (result is none)
+    == (parent != "" or not words.any(word => @may_name_new_goods(word)) or any first in words {
+      any second in words {
+        first != second and @rests_on(step, first) and @rests_on(step, second)
+      }
+    })
+
+  if not parent.is_empty() or not words.any(word => @may_name_new_goods(word)) { return none }
+  telling = if step.tipping_words.is_empty() {
     words.filter(word => @tree.knows(word))
   } else {
-    copy tipping_words
+    copy step.tipping_words
   }
 
   first = try telling.first()
-  if telling.all(word => word == first) { first } else { none }
+  if telling.all(word => word == first) { :only_one_word(step.to.prefix, first) } else { none }
 }
 
 // Says that a heading has never had a word, whose home is another heading.
@@ -208,7 +262,8 @@ spec fn Model.supports(self, parent: Str, leader: Str, rival: Candidate?, words:
     and @heeds_foreign_words(parent, leader, words)
 }
 
-// Only the leader is ever chosen. If it can't be, the runner-up doesn't take its place.
+// Only the leader is ever chosen. If it can't be, the runner-up doesn't take its place. The user is
+// told the first reason for stopping that applies, so their order here matters.
 pub fn Model.decide(self, parent: Str, candidates: [Candidate], words: [Text]) -> Decision {
   claim if result is :go(step) { @is_fit_to_offer(step.to.prefix) }
   claim if result is :go(step) { candidates.first() == step.to }
@@ -237,50 +292,21 @@ pub fn Model.decide(self, parent: Str, candidates: [Candidate], words: [Text]) -
 
   if not words.any(word => @tree.knows(word)) { return :stop(:no_known_words) }
   if @is_mostly_unknown(words) { return :stop(:mostly_unknown_words) }
-  if @list.child_count(parent) == 0 { return :stop(:complete) }
+  listed_branches = @list.child_count(parent)
+  if listed_branches == 0 { return :stop(:complete) }
   leader = candidates.first() else return :stop(:no_history)
   if @objection(leader.prefix) is some(reason) { return :stop(reason) }
+  step = @tipped_step(parent, leader, candidates.get(1), words) else return :stop(:nothing_tips)
 
-  var tipping_words = List<Text>()
-  if candidates.get(1) is some(rival) {
-    // Being the commoner branch isn't enough. Something in the description has to point there.
-    tipping_words = @tree.tipping_words(parent, leader.prefix, rival.prefix, words, @min_examples)
-    if tipping_words.is_empty() { return :stop(:nothing_tips) }
-  } else if @list.child_count(parent) > 1 {
-    // With no rival, the model is certain of anything. If the list has branches that the importer
-    // has never used, a word that's new here may mean that these goods are the first. The chapter
-    // has its own rule for unknown words, below.
-    strays = words.filter(word => {
-      (@tree.knows(word) and not @tree.has_seen(leader.prefix, word))
-        or (not parent.is_empty() and @may_name_new_goods(word))
-    })
-
-    if not strays.is_empty() { return :stop(:stray_words(leader.prefix, strays)) }
-  }
-
-  // By now a word favors the leader, and `lone_word` looks at just those that do.
-  proof {
-    prove every word in words {
-      @favors(parent, leader.prefix, candidates.get(1), word)
-        == if tipping_words.is_empty() { @tree.knows(word) } else { tipping_words.has(word) }
-    }
-
-    prove if tipping_words.first() is some(word) { words.has(word) }
-    prove any word in words { @favors(parent, leader.prefix, candidates.get(1), word) }
-  }
-
-  // To an importer of handbags, "leather shoes" would otherwise read as just "leather".
-  if parent.is_empty()
-      and words.any(word => @may_name_new_goods(word))
-      and @lone_word(words, tipping_words) is some(lone) {
-    return :stop(:only_one_word(leader.prefix, lone))
-  }
-
-  if @list.child_count(parent) > 1 and @stop_for_foreign_words(parent, words) is some(reason) {
+  // A stray or a foreign word hints at another branch, so it only matters if the list has one.
+  is_choice = listed_branches > 1
+  if is_choice and @stop_for_stray_words(parent, step, words) is some(reason) {
     return :stop(reason)
   }
 
-  :go(Step { to: leader, tipping_words })
+  if @stop_for_lone_word(parent, step, words) is some(reason) { return :stop(reason) }
+  if is_choice and @stop_for_foreign_words(parent, words) is some(reason) { return :stop(reason) }
+  :go(step)
 }
 
 // Returns the step that the model takes from a branch, before any threshold is applied. Only claims
