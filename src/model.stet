@@ -5,6 +5,7 @@ import ./history { Example }
 import ./score { Score }
 import ./threshold { Confidence, certain }
 import ./tree { Tree }
+import ./words { has_digit }
 
 pub type MinExamples = Int where it >= 1
 
@@ -86,7 +87,7 @@ pub fn Model.candidates(self, from: Candidate, words: [Text]) -> List<Candidate>
 fn Model.may_name_new_goods(self, word: Str) -> Bool {
   claim result == (not @tree.knows(word) and every c in word.chars { c is not '0'..='9' })
 
-  not @tree.knows(word) and not word.chars.any(c => c.is_digit())
+  not @tree.knows(word) and not has_digit(word)
 }
 
 // To an importer of T-shirts, "cotton bed sheet" would otherwise read as just "cotton".
@@ -168,9 +169,7 @@ pub fn Model.is_foreign(self, word: Text, heading: Str) -> Bool {
       and not @tree.has_seen(heading, word)
       and every c in word.chars { c is not '0'..='9' })
 
-  @words_with_homes.has(word)
-    and not @tree.has_seen(heading, word)
-    and not word.chars.any(c => c.is_digit())
+  @words_with_homes.has(word) and not @tree.has_seen(heading, word) and not has_digit(word)
 }
 
 // Says that a fork is at or below a heading to which one of the words is foreign.

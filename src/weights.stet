@@ -27,7 +27,7 @@ pub spec fn weight_in(shipments: [Shipment], word: Text) -> Int {
 
   descriptions = descriptions_in(shipments)
   count = descriptions.count(words => words.has(word))
-  if count == 0 and any byte in word.bytes { '0' <= byte <= '9' } { return 0 }
+  if count == 0 and any c in word.chars { c is '0'..='9' } { return 0 }
   1 + doublings(max(count, 1), descriptions.size)
 }
 

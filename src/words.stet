@@ -74,7 +74,7 @@ fn is_meaningful(word: Str) -> Bool {
 // The hyphens in "T-shirt" and "non-woven" don't end the word that has been read so far.
 fn joins_next_piece(word: Str) -> Bool { (word.size == 1 and word[0].is_letter()) or word == "non" }
 
-pub fn has_digit(text: Str) -> Bool { text.bytes.any(byte => byte.is_digit()) }
+pub fn has_digit(text: Str) -> Bool { text.chars.any(c => c.is_digit()) }
 
 // Takes a whole run of pieces that are joined by single hyphens, such as "ts-100-blk-xl".
 fn is_part_number(run: Str) -> Bool {
