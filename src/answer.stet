@@ -1,5 +1,4 @@
 // Words a suggestion and its precedents for the person who asked.
-import csv
 import printf
 import unicode
 import ./codes { CodeList, dotted }
@@ -10,7 +9,7 @@ import ./suggestion { Suggestion }
 
 const max_tipping_words = 3
 
-fn reason(stop: Stop) -> Text {
+pub fn reason(stop: Stop) -> Text {
   match stop {
     :no_known_words => "none of its words was seen in training"
     :mostly_unknown_words => "most of its words weren't seen in training"
@@ -34,7 +33,7 @@ fn reason(stop: Stop) -> Text {
   }
 }
 
-fn strongest_words(step: Step) -> Text {
+pub fn strongest_words(step: Step) -> Text {
   step.tipping_words.first_items(max_tipping_words).join(", ")
 }
 
@@ -78,7 +77,7 @@ pub fn text(description: Str, found: Suggestion, list: CodeList) -> Text {
 
 fn table_of(rows: [List<Text>]) -> Text { unicode.format_table(rows, [:left, :left, :right]) }
 
-fn shown_code(shown: ShownCode) -> Text {
+pub fn shown_code(shown: ShownCode) -> Text {
   match shown {
     :current(code) => dotted(code)
     :under(listed) => "under {dotted(listed)}"
@@ -86,7 +85,7 @@ fn shown_code(shown: ShownCode) -> Text {
   }
 }
 
-fn notes_on(precedent: Precedent, found: Suggestion) -> Text {
+pub fn notes_on(precedent: Precedent, found: Suggestion) -> Text {
   var notes: List<Text> = [if precedent.is_same { "same" } else { "similar" }]
   if not precedent.lacking_words.is_empty() {
     notes.push("lacks: {precedent.lacking_words.join(", ")}")
@@ -114,73 +113,4 @@ pub fn precedent_lines(precedents: [Precedent], found: Suggestion) -> Text {
   }
 
   output
-}
-
-const suggestion_columns: List<Text> = [
-  "description", "code", "confidence", "title", "tipped_by", "alternatives", "stopped_because",
-  "unknown_words",
-]
-
-pub fn spreadsheet() -> csv.Writer { csv.Writer.for_people(',', line_ending: :lf) }
-
-pub fn header(precedent_count: Size) -> Text {
-  var names = copy suggestion_columns
-  for number in 1..=precedent_count {
-    for name in ["code", "date", "description", "notes"] { names.push("precedent_{number}_{name}") }
-  }
-
-  var writer = spreadsheet()
-  writer.write_row(names)
-  writer.take_text()
-}
-
-// Marks a row's bare codes as text, or a spreadsheet would read 0101.20 as 101.2. That's decided
-// for each cell, since a column of codes would have "under 0101.20" marked too.
-pub fn write_row(edit writer: csv.Writer, row: [Text], precedents: [Precedent]) {
-  var formats = List.filled(row.size, csv.ColumnFormat.general)
-  formats[1] = :codes
-  for at, precedent in precedents {
-    if precedent.code is :current(_) { formats[suggestion_columns.size + 4 * at] = :codes }
-  }
-
-  writer.write_row_with_nulls(row, nulls: [], kinds: formats)
-}
-
-// Returns the cells of a row for `spreadsheet`.
-pub fn cells(description: Str, found: Suggestion, list: CodeList) -> List<Text> {
-  suggested: List<Text> = if found.steps.last()?.to is some(last) {
-    [dotted(last.prefix), percent.rounded(last.confidence), list.title(last.prefix)]
-  } else {
-    ["", "", ""]
-  }
-
-  tipped_by = found.steps
-    .filter(step => not step.tipping_words.is_empty())
-    .map(step => "{dotted(step.to.prefix)}: {strongest_words(step)}")
-  alternatives =
-    found.alternatives.map(other => "{dotted(other.prefix)} ({percent.rounded(other.confidence)})")
-  var row: List<Text> = [description]
-  row.extend(suggested)
-  row.extend([
-    tipped_by.join("; "),
-    alternatives.join("; "),
-    reason(found.stop),
-    found.unknown_words.join(", "),
-  ])
-  row
-}
-
-// Returns the cells that end a row, with empty ones for each precedent short of the count.
-pub fn precedent_cells(precedents: [Precedent], found: Suggestion, count: Size) -> List<Text> {
-  var row = List<Text>()
-  for at in 0..count {
-    if precedents.get(at) is some(shown) {
-      code = shown_code(shown.code)
-      row.extend([code, "{shown.date}", shown.description, notes_on(shown, found)])
-    } else {
-      row.extend(["", "", "", ""])
-    }
-  }
-
-  row
 }

@@ -12,6 +12,7 @@ import ./precedent { Finder }
 import ./report
 import ./search { Index, Limit }
 import ./sheet { Mistake }
+import ./spreadsheet
 import ./threshold { Accuracy }
 
 // Suggests tariff codes from past classifications, only as deep as a description supports.
@@ -83,17 +84,12 @@ fn print_paragraphs(learned: Advisor, finder: Finder?, descriptions: [Text]) {
 
 fn print_rows(learned: Advisor, finder: Finder?, descriptions: [Text]) {
   precedent_count: Size = finder?.limit else 0
-  var writer = answer.spreadsheet()
   io.with_stdout(add => {
-    // Without a byte-order mark, Excel garbles letters that aren't ASCII.
-    add("\u{feff}{answer.header(precedent_count)}")
+    add(spreadsheet.header(precedent_count))
     each_description(descriptions, description => {
       found = learned.suggest(description)
       precedents = finder?.find(description, learned.model.list) else []
-      var row = answer.cells(description, found, learned.model.list)
-      row.append(answer.precedent_cells(precedents, found, precedent_count))
-      answer.write_row(edit writer, row, precedents)
-      add(writer.take_text())
+      add(spreadsheet.row(description, found, learned.model.list, precedents, precedent_count))
     })
   })
 }
