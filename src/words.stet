@@ -1,4 +1,5 @@
-// Turns a description into the words that the models see.
+// Turns a description into the words that the models see. It's cut into pieces, and then the rules
+// for part numbers and for prefixes join some of those that have hyphens between them.
 import unicode
 
 const filler_words: Set<Text> =
@@ -12,6 +13,8 @@ const dot_above: Char = '\u{307}'
 
 // This comes before normalizing, which would make "sweater™" into "sweaterTM", and ´ into an
 // accent. It comes after it too, for the slash that comes out of ½ and the apostrophe out of ŉ.
+// ™ and its like become ® because normalizing leaves that as a symbol, which ends a word. A space
+// wouldn't do, as it would keep the dot in "motor™.55kW".
 fn plain_mark(c: Char) -> Char {
   match c {
     '™' | '℠' | '\u{1f16a}'..='\u{1f16c}' => '®'
@@ -37,6 +40,10 @@ fn fold_case(text: Str) -> Text {
 
 // Returns the visible characters, with one spelling for each.
 fn plain_chars(description: Str) -> List<Char> {
+  if description.is_ascii() {
+    return description.bytes.map(byte => plain_mark(Char(byte.lower_ascii())))
+  }
+
   var plain = ""
   for c in description.chars { plain.push_char(plain_mark(c)) }
 
@@ -49,54 +56,93 @@ fn plain_chars(description: Str) -> List<Char> {
   chars
 }
 
-fn is_number_mark(c: Char) -> Bool { c is '.' | ',' | '/' }
+// What lies between two pieces. That's `other` if it has anything but hyphens, and `closed` once
+// its hyphen has been found to be in a part number.
+type Gap = one_hyphen | several_hyphens | other | closed
 
-// Says that a character is a mark in a number, as in "0.55kW", "1,500W", "1/2HP" or ".55kW".
-fn is_in_number(chars: [Char], at: Size) -> Bool {
-  if not is_number_mark(chars[at]) { return false }
+// A whole word or a part of one, as "xk" and "1.5" are in "XK-1.5".
+data Piece { gap_before: Gap, text: Text }
+
+fn is_accent(c: Char) -> Bool { unicode.category(c) is :nonspacing_mark | :spacing_mark }
+
+fn is_word_char(c: Char) -> Bool { unicode.is_letter(c) or unicode.is_digit(c) or is_accent(c) }
+
+// A measurement keeps the marks in its number, as in "0.55kW", "1,500W", "1/2HP" or ".55kW".
+fn is_mark_in_number(chars: [Char], at: Size) -> Bool {
+  if chars[at] is not '.' | ',' | '/' { return false }
   before = chars.get(at - 1) else ' '
   after = chars.get(at + 1) else ' '
   after.is_digit() and (before.is_digit() or (chars[at] == '.' and before.is_space()))
 }
 
-// An accent belongs to the word that has been read so far, and can't begin one.
-fn is_word_char(c: Char, word: Str) -> Bool {
-  unicode.is_letter(c)
-    or unicode.is_digit(c)
-    or (not word.is_empty() and unicode.category(c) is :nonspacing_mark | :spacing_mark)
-}
+fn pieces_of(chars: [Char]) -> List<Piece> {
+  var pieces = List<Piece>(), text = "", gap = Gap.other
+  pieces.reserve(chars.size.ceil_div(2))
+  for at, c in chars {
+    if c == '\'' { continue }
+    is_hyphen = c is '-' | '\u{2010}'
+    if is_word_char(c) or is_mark_in_number(chars, at) {
+      text.push_char(c)
+    } else if not text.is_empty() {
+      pieces.push(Piece { gap_before: gap, text: replace(edit text, "") })
+      gap = if is_hyphen { :one_hyphen } else { :other }
+    } else {
+      gap = if is_hyphen and gap is not :other { :several_hyphens } else { :other }
+    }
+  }
 
-// A bare number is usually a quantity or an order number, and would make a repeat look new.
-fn is_meaningful(word: Str) -> Bool {
-  word.chars.any(c => unicode.is_letter(c)) and not filler_words.has(word)
+  if not text.is_empty() { pieces.push(Piece { gap_before: gap, text }) }
+  pieces
 }
-
-// The hyphens in "T-shirt" and "non-woven" don't end the word that has been read so far.
-fn joins_next_piece(word: Str) -> Bool { (word.size == 1 and word[0].is_letter()) or word == "non" }
 
 pub fn has_digit(text: Str) -> Bool { text.chars.any(c => c.is_digit()) }
 
-// Takes a whole run of pieces that are joined by single hyphens, such as "ts-100-blk-xl".
-fn is_part_number(run: Str) -> Bool {
-  has_digit(run) and run.split('-').all(piece => {
-    has_digit(piece) or piece.char_list().count(c => unicode.is_letter(c)) <= max_piece_letters
+// Takes a whole run of pieces that have one hyphen between each two, as in "TS-100-BLK-XL".
+fn is_part_number(run: [Piece]) -> Bool {
+  run.size > 1 and run.any(piece => has_digit(piece.text)) and run.all(piece => {
+    has_digit(piece.text)
+      or piece.text.char_list().count(c => unicode.is_letter(c)) <= max_piece_letters
   })
 }
 
-// Takes text that has only hyphens and the characters of words, so any dot, comma or slash is in a
-// number. Some of the words may be empty.
-fn split_at_hyphens(compound: Str) -> List<Text> {
-  runs = compound.split_text("--").map(run => {
-    if is_part_number(run) { run.replace("-", "") } else { Text(run) }
-  })
+fn close_gaps_in_part_numbers(edit pieces: [Piece]) {
+  var start = 0
+  for end in 1..=pieces.size {
+    if pieces.get(end)?.gap_before == :one_hyphen { continue }
+    if is_part_number(pieces[start..end]) {
+      for edit piece in pieces[start + 1..end] { piece.gap_before = :closed }
+    }
 
+    start = end
+  }
+}
+
+// A prefix joins the piece after its hyphen, as in "T-shirt" and "non-woven".
+fn is_prefix(word: Str) -> Bool { (word.size == 1 and word[0].is_letter()) or word == "non" }
+
+fn ends_word(gap: Gap, word: Str) -> Bool {
+  match gap {
+    :one_hyphen | :several_hyphens => not is_prefix(word)
+    :other => true
+    :closed => false
+  }
+}
+
+// An accent belongs to the character before it, so it can't begin a word.
+fn without_leading_accents(take text: Text) -> Text {
+  if text.is_ascii() { text } else { unicode.split_prefix_where(text, c => is_accent(c)).1 }
+}
+
+// Some of the words may be empty.
+fn join_pieces(take pieces: List<Piece>) -> List<Text> {
   var words = List<Text>(), word = ""
-  for c in runs.join("--").chars {
-    if c == '-' and joins_next_piece(word) { continue }
-    if is_word_char(c, word) or is_number_mark(c) {
-      word.push_char(c)
+  words.reserve(pieces.size + 1)
+  for piece in take pieces {
+    if ends_word(piece.gap_before, word) { words.push(replace(edit word, "")) }
+    if word.is_empty() {
+      word = without_leading_accents(take piece.text)
     } else {
-      words.push(replace(edit word, ""))
+      word.add(piece.text)
     }
   }
 
@@ -104,8 +150,9 @@ fn split_at_hyphens(compound: Str) -> List<Text> {
   words
 }
 
-fn add_words(edit words: List<Text>, take compound: Text) {
-  if compound.has('-') { words.append(split_at_hyphens(compound)) } else { words.push(compound) }
+// A bare number is usually a quantity or an order number, and would make a repeat look new.
+fn is_meaningful(word: Str) -> Bool {
+  word.chars.any(c => unicode.is_letter(c)) and not filler_words.has(word)
 }
 
 pub spec fn is_ascending(words: [Text]) -> Bool { words.strictly_sorted((a, b) => a < b) }
@@ -115,21 +162,10 @@ pub fn words_of(description: Str) -> List<Text> {
   claim every at in 1..result.size { result[at - 1] < result[at] }
   claim is_ascending(result)
 
-  chars = plain_chars(description)
-  var words = List<Text>(), compound = ""
-  for at, c in chars {
-    if c == '\'' { continue }
-    if c is '-' | '\u{2010}' {
-      compound.push('-')
-    } else if is_word_char(c, compound) or is_in_number(chars, at) {
-      compound.push_char(c)
-    } else {
-      add_words(edit words, replace(edit compound, ""))
-    }
-  }
-
-  add_words(edit words, compound)
-  words.retain(found => is_meaningful(found))
+  var pieces = pieces_of(plain_chars(description))
+  close_gaps_in_part_numbers(edit pieces)
+  var words = join_pieces(pieces)
+  words.retain(word => is_meaningful(word))
   words.sort()
   words.dedup()
   words

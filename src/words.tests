@@ -67,6 +67,8 @@ table Hyphenated  | written: Str              | words: Str {
   non_inside      | "bag-non\u{2011}woven-42" | "bag nonwoven"
   non_spaced      | "non leather"             | "leather non"
   non_dangling    | "non- leather"            | "leather non"
+  prefix_and_dash | "T--shirt non---woven"    | "nonwoven tshirt"
+  loose_accents   | "\u{301}hat-\u{301}wool"  | "hat wool"
   ends_in_non     | "canon-lens"              | "canon lens"
 }
 
@@ -75,15 +77,17 @@ test "a hyphen only joins the pieces that belong together" {
   expect words_of(case.written).join(" ") == case.words
 }
 
-table Piece | text: Str {
-  short     | "xk"
-  longest   | "blk"
-  too_long  | "navy"
-  number    | "200"
-  mixed     | "model3"
+table PieceKind | text: Str {
+  short         | "xk"
+  longest       | "blk"
+  too_long      | "navy"
+  number        | "200"
+  mixed         | "model3"
 }
 
-test "a run is joined whole if it's a part number, and otherwise not at all" (pieces: List<Piece>) {
+test "a run is joined whole if it's a part number, and otherwise not at all" (
+  pieces: List<PieceKind>,
+) {
   texts = pieces.map(piece => piece.text)
   is_joined = (pieces.has(:number) or pieces.has(:mixed)) and not pieces.has(:too_long)
   expect words_of(texts.join("-")) == words_of(texts.join(if is_joined { "" } else { " " }))
