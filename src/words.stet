@@ -29,6 +29,7 @@ fn fold_case(text: Str) -> Text {
   if text.is_ascii() { return text.lower_ascii() }
 
   var folded = "", is_on_i = false
+  folded.reserve(text.size)
   for c in unicode.fold_full(unicode.nfkd(text)).chars {
     if unicode.category(c) is not :nonspacing_mark { is_on_i = c is 'i' | 'ı' }
     if is_on_i and c == dot_above { continue }
@@ -45,6 +46,7 @@ fn plain_chars(description: Str) -> List<Char> {
   }
 
   var plain = ""
+  plain.reserve(description.size)
   for c in description.chars { plain.push_char(plain_mark(c)) }
 
   var chars = List<Char>()
@@ -130,7 +132,8 @@ fn ends_word(gap: Gap, word: Str) -> Bool {
 
 // An accent belongs to the character before it, so it can't begin a word.
 fn without_leading_accents(take text: Text) -> Text {
-  if text.is_ascii() { text } else { unicode.split_prefix_where(text, c => is_accent(c)).1 }
+  (accents, rest) = unicode.split_prefix_where(text, c => is_accent(c))
+  if accents.is_empty() { text } else { rest }
 }
 
 // Some of the words may be empty.
