@@ -36,10 +36,6 @@ pub fn learn(examples: [Example], take list: CodeList, policy: Policy) -> Adviso
   }
 
   claim if succeeds {
-    every trained in result.examples.training { examples.has(trained) }
-  }
-
-  claim if succeeds {
     every level in result.levels { level.is_sound(policy.accuracy) }
   }
 

@@ -162,7 +162,6 @@ pub spec fn is_ascending(words: [Text]) -> Bool { words.strictly_sorted((a, b) =
 
 // Returns each word once, in sorted order. Two descriptions are identical if these are equal.
 pub fn words_of(description: Str) -> List<Text> {
-  claim every at in 1..result.size { result[at - 1] < result[at] }
   claim is_ascending(result)
 
   var pieces = pieces_of(plain_chars(description))
