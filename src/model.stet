@@ -312,6 +312,12 @@ pub fn Model.decide(self, parent: Str, candidates: [Candidate], words: [Text]) -
 // use it, to say that testing and suggesting each take these steps and no others.
 pub fn Model.step_from(self, from: Candidate, words: [Text]) -> Step? {
   claim if result is some(step) { codes.is_child(step.to.prefix, from.prefix) }
+  claim if result is some(step) and from.prefix == "" { @has_enough_words(step, words) }
+  claim if result is some(step) and from.prefix != "" {
+    @heeds_unknown_words(from.prefix, step, words)
+  }
+
+  claim if result is some(step) { @heeds_foreign_words(from.prefix, step.to.prefix, words) }
 
   :go(step) = @decide(from.prefix, @candidates(from, words), words) else return none
   step

@@ -34,7 +34,8 @@ pub spec fn is_chain(steps: [Step]) -> Bool {
   }
 }
 
-// Says that each step is the model's own from the one before, with just its tipping words.
+// Says that each step is the model's own from the one before, with just its tipping words. So
+// each keeps the rules about words, which `Model.step_from` claims.
 pub spec fn follows_model(steps: [Step], model: Model, words: [Text]) -> Bool {
   every depth, step in steps {
     model.step_from(if depth == 0 { root() } else { steps[depth - 1].to }, words) == step
@@ -59,19 +60,6 @@ pub fn suggest(model: Model, levels: [Level], words: [Text]) -> Suggestion {
     result.steps.is_empty() and result.alternatives.is_empty()
   }
 
-  claim if result.steps.first() is some(chapter) { model.has_enough_words(chapter, words) }
-  claim every depth in 1..result.steps.size {
-    model.heeds_unknown_words(result.steps[depth - 1].to.prefix, result.steps[depth], words)
-  }
-
-  claim every depth in 1..result.steps.size {
-    model.heeds_foreign_words(
-      result.steps[depth - 1].to.prefix,
-      result.steps[depth].to.prefix,
-      words,
-    )
-  }
-
   unknown_words = words.filter(word => not model.tree.knows(word))
   var steps = List<Step>(), others = List<Candidate>(), reached = root()
   loop {
@@ -81,20 +69,6 @@ pub fn suggest(model: Model, levels: [Level], words: [Text]) -> Suggestion {
       and destination(model, levels[..steps.size], words) == reached
     invariant every depth, step in steps {
       destination(model, levels[..depth + 1], words) == step.to
-    }
-
-    invariant if steps.first() is some(chapter) {
-      model.has_enough_words(chapter, words)
-    } else {
-      reached.prefix == ""
-    }
-
-    invariant every depth in 1..steps.size {
-      model.heeds_unknown_words(steps[depth - 1].to.prefix, steps[depth], words)
-    }
-
-    invariant every depth in 1..steps.size {
-      model.heeds_foreign_words(steps[depth - 1].to.prefix, steps[depth].to.prefix, words)
     }
 
     candidates = model.candidates(reached, words)
