@@ -138,13 +138,13 @@ pub fn Advisor.suggest(self, description: Str) -> Suggestion {
     }
   }
 
-  // Such a word may also mean a branch that was never used, so beside one, habit decides no step
-  // below the chapter.
+  // Such a word may also mean a branch that was never used, so beside one, no step below the
+  // chapter picks one of several listed branches just because it's the only branch used.
   claim if any word in words_of(description) {
     not @was_trained_on(word) and not word.chars.any(c => c.is_digit())
   } {
     every depth in 1..result.steps.size {
-      not @model.is_by_habit(result.steps[depth - 1].to.prefix, result.steps[depth])
+      not @model.picks_only_branch_used(result.steps[depth - 1].to.prefix, result.steps[depth])
     }
   }
 

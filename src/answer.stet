@@ -14,7 +14,7 @@ pub fn reason(stop: Stop) -> Text {
     :no_known_words => "none of its words was seen in training"
     :mostly_unknown_words => "most of its words weren't seen in training"
     :complete => "the current list goes no deeper"
-    :no_history => "the training examples go no deeper"
+    :no_deeper_examples => "the training examples go no deeper"
     :retired => "the likeliest branch isn't in the current list"
     :too_few_examples(prefix, count) =>
       "the likeliest branch, {dotted(prefix)}, has only {count.with_noun("example", "examples")}"
@@ -96,7 +96,10 @@ pub fn notes_on(precedent: Precedent, found: Suggestion) -> Text {
     notes.push("against the suggestion")
   }
 
-  if precedent.was is some(was) { notes.push("was {shown_code(was.code)} on {was.date}") }
+  if precedent.former is some(former) {
+    notes.push("was {shown_code(former.code)} on {former.date}")
+  }
+
   notes.join("; ")
 }
 

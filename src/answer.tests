@@ -6,4 +6,4 @@ test "only a step's three strongest words are shown" {
 }
 
 expect reason(:retired) == "the likeliest branch isn't in the current list"
-expect reason(:no_history) == "the training examples go no deeper"
+expect reason(:no_deeper_examples) == "the training examples go no deeper"

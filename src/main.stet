@@ -46,7 +46,9 @@ fn read_sheet<T: Owned>(file: cli.File, parse: fn(Str) -> T fails Mistake) -> T 
   }
 }
 
-// The index takes time and memory, so it's only built if precedents were asked for.
+// The index takes time and memory, so it's only built if precedents were asked for. It needs every
+// row, so it parses the text again. The first pass merges repeats as it goes, which saves other
+// runs from keeping every row.
 fn read_past(text: Str, command: Command) -> (History, Finder?) {
   past = history.read_history(text)
   if command is :suggest(_, output) and output.precedents is some(limit) {

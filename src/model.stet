@@ -31,7 +31,8 @@ pub data Candidate { prefix: Text, confidence: Confidence }
 
 pub fn root() -> Candidate { Candidate { prefix: "", confidence: certain } }
 
-// A step has no tipping words if the history has no other branch at its fork.
+// A step has no tipping words just if it goes to the only branch used, which means that no training
+// example is under another branch of its fork.
 pub data Step { to: Candidate, tipping_words: List<Text> }
 
 // Why a suggestion goes no deeper.
@@ -39,7 +40,7 @@ pub type Stop =
   | no_known_words
   | mostly_unknown_words
   | complete
-  | no_history
+  | no_deeper_examples
   | retired
   | too_few_examples(prefix: Text, count: Int)
   | nothing_tips
@@ -214,15 +215,15 @@ pub spec fn Model.has_enough_words(self, chapter: Step, words: [Text]) -> Bool {
   }
 }
 
-// Says that a step picked one of several listed branches, though no word tipped it.
-pub spec fn Model.is_by_habit(self, parent: Str, step: Step) -> Bool {
+// Says that a step picked one of several listed branches, just because it was the only one used.
+pub spec fn Model.picks_only_branch_used(self, parent: Str, step: Step) -> Bool {
   step.tipping_words.is_empty()
     and any other: Text { other != step.to.prefix and @list.has_child(parent, other) }
 }
 
 // What every step below the chapter has to satisfy.
 pub spec fn Model.heeds_unknown_words(self, parent: Str, step: Step, words: [Text]) -> Bool {
-  not words.any(word => @may_name_new_goods(word)) or not @is_by_habit(parent, step)
+  not words.any(word => @may_name_new_goods(word)) or not @picks_only_branch_used(parent, step)
 }
 
 // Says that a word speaks for the leader. With no rival, any known word does.
@@ -293,7 +294,7 @@ pub fn Model.decide(self, parent: Str, candidates: [Candidate], words: [Text]) -
   if @is_mostly_unknown(words) { return :stop(:mostly_unknown_words) }
   listed_branches = @list.child_count(parent)
   if listed_branches == 0 { return :stop(:complete) }
-  leader = candidates.first() else return :stop(:no_history)
+  leader = candidates.first() else return :stop(:no_deeper_examples)
   if @objection(leader.prefix) is some(reason) { return :stop(reason) }
   step = @tipped_step(parent, leader, candidates.get(1), words) else return :stop(:nothing_tips)
 

@@ -34,9 +34,9 @@ test "the only branch ever used is taken, unless a stray word could mean another
   expect goes("731815", each("nylon bolt", "shiny steel bolt")) == ("73181500", [])
 }
 
-test "a step goes no deeper than the list or the history" {
+test "a step goes no deeper than the list or the training examples" {
   expect decision("851762", "router") == :stop(:complete)
-  expect decision("9503", "toy") == :stop(:no_history)
+  expect decision("9503", "toy") == :stop(:no_deeper_examples)
 }
 
 expect decision("", each("", "live horse")) == :stop(:no_known_words)

@@ -7,11 +7,12 @@ import ./search { Index, Limit }
 import ./words { words_of }
 
 // What's shown for an approved code. One that isn't current is left out, so that it can't be
-// printed.
+// printed. It's `under` a listed code if it goes on below one at which the list ends, and is
+// otherwise `retired`.
 pub type ShownCode = current(Text) | under(listed: Text) | retired
 
-// A former code, as it's shown.
-pub data Was { code: ShownCode, date: Date }
+// A FormerCode, as it's shown in a `was` note.
+pub data ShownFormerCode { code: ShownCode, date: Date }
 
 pub data Precedent {
   code: ShownCode,
@@ -21,7 +22,7 @@ pub data Precedent {
   is_same: Bool,
   lacking_words: List<Text>,
   is_disputed: Bool,
-  was: Was?,
+  former: ShownFormerCode?,
 }
 
 fn ShownCode.digits(self) -> Text? {
@@ -45,7 +46,7 @@ spec fn Precedent.shows(self, row: Shipment, list: CodeList) -> Bool {
   @date == row.date and @description == row.description and @code.stands_for(row.code, list)
 }
 
-spec fn Was.shows(self, row: Shipment, list: CodeList) -> Bool {
+spec fn ShownFormerCode.shows(self, row: Shipment, list: CodeList) -> Bool {
   @date == row.date and @code.stands_for(row.code, list)
 }
 
@@ -65,7 +66,7 @@ fn precedent_of(approval: Approval, words: [Text], list: CodeList) -> Precedent 
     is_same: shipment.words == words,
     lacking_words: words.filter(word => not shipment.words.has(word)),
     is_disputed: approval.is_disputed,
-    was: approval.former.map(former => Was {
+    former: approval.former.map(former => ShownFormerCode {
       code: code_to_show(former.code, list),
       date: former.date,
     }),
@@ -107,9 +108,9 @@ pub fn Finder.find(self, description: Str, list: CodeList) -> List<Precedent> {
 
   claim every precedent in result {
     if former_row(words_of(precedent.description), shipments, shipments) is some(row) {
-      precedent.was is some(was) and was.shows(row, list)
+      precedent.former is some(former) and former.shows(row, list)
     } else {
-      precedent.was is none
+      precedent.former is none
     }
   }
 
@@ -117,19 +118,19 @@ pub fn Finder.find(self, description: Str, list: CodeList) -> List<Precedent> {
   claim every precedent in result {
     every row in shipments {
       if row.words == words_of(precedent.description) and has_former_code(row, shipments) {
-        precedent.was is some(was) and row.date <= was.date
+        precedent.former is some(former) and row.date <= former.date
       }
     }
   }
 
   // No note is made up, or shows a retired code.
   claim every precedent in result {
-    if precedent.was is some(was) {
+    if precedent.former is some(former) {
       (any row in shipments {
-        was.shows(row, list)
+        former.shows(row, list)
           and row.words == words_of(precedent.description)
           and has_former_code(row, shipments)
-      }) and if was.code.digits() is some(code) { list.has_code_under(code) }
+      }) and if former.code.digits() is some(code) { list.has_code_under(code) }
     }
   }
 

@@ -28,7 +28,7 @@ test "the order is by shared weight, then other words, then date, then row" {
   expect found(shipments, "white bath towel", limit) == expected.first_items(limit)
 }
 
-// These two follow the tickets' words, and share nothing with the code.
+// These two follow the rules in README.md and NOTES.md, and share nothing with the code.
 fn plain_former(same: [Shipment], last: Shipment) -> FormerCode? {
   last_codes = same.filter(row => row.date == last.date).map(row => row.code)
   left = same.filter(row => not last_codes.has(row.code))

@@ -135,7 +135,7 @@ test "whatever the history, what's offered is listed and has enough examples" (
   }
 }
 
-test "whatever the history, an unknown word takes away just one-word chapters and steps by habit" (
+test "whatever the history, an unknown word stops just one-word chapters and the only branch used" (
   rows: List<(List<Word>, Code)>,
   asked: List<Word>,
 ) {
@@ -159,13 +159,13 @@ test "whatever the history, an unknown word takes away just one-word chapters an
   found = suggest(model, levels, words_of("{describe(known)} shoes"))
 
   // Below the chapters, only 0201 has no sibling in the list.
-  first_by_habit = plain.steps.find_where(step => {
+  first_untipped = plain.steps.find_where(step => {
     step.tipping_words.is_empty() and step.to.prefix.size > 2 and step.to.prefix != "0201"
   })
 
   if telling < 2 {
     expect found.steps.is_empty()
-  } else if first_by_habit is some(depth) {
+  } else if first_untipped is some(depth) {
     expect found.steps == plain.steps[..depth] and found.unknown_words == ["shoes"]
     expect found.stop == :stray_words(plain.steps[depth].to.prefix, ["shoes"])
   } else {

@@ -18,7 +18,7 @@ test "a probability that was worked out by hand" {
   expect (ranked[0].probability - 38.0 / 47.0).abs() < 1e-12
 }
 
-test "a shared word, or one from another branch, leaves the odds as the history has them" {
+test "a shared word, or one from another branch, leaves the odds as the examples have them" {
   ranked = shirts().rank("6109", [each("shirt", "steel", "unheard")])
   expect (ranked[0].probability - 0.75).abs() < 1e-12
 }
