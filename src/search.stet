@@ -51,6 +51,7 @@ pub fn Index.new(shipments: [Shipment]) -> Index {
   approvals = standing(shipments)
   var positions = Map<Text, List<Size>>()
   for position, approval in approvals {
+    // The claim on Index holds for the approvals so far.
     invariant lists_words(positions, approvals[..position])
 
     words = approval.shipment.words
